@@ -1,0 +1,53 @@
+// Cells of the map, and the four ways between them.
+
+pub table Direction | dx: Int | dy: Int {
+  north             | 0       | -1
+  east              | 1       | 0
+  south             | 0       | 1
+  west              | -1      | 0
+}
+
+// The map's top left cell is (0, 0). A cell may lie beyond the map's edge.
+pub data Cell { x: Int, y: Int }
+
+pub fn Cell.next(self, toward: Direction) -> Cell { Cell { x: @x + toward.dx, y: @y + toward.dy } }
+
+// Cells touch along a side, and not at a corner.
+pub fn Cell.touches(self, other: Cell) -> Bool {
+  claim result == ((@x - other.x).abs() + (@y - other.y).abs() == 1)
+
+  Direction.all.any(side => @next(side) == other)
+}
+
+// Returns the cells that are sources, and all that a chain of links leads to from one.
+pub fn spread(
+  cells: [Cell],
+  is_source: fn(Cell) -> Bool,
+  is_linked: fn(Cell, Cell) -> Bool,
+) -> List<Cell> {
+  claim every cell in result { cells.has(cell) }
+  claim every cell in cells {
+    if is_source(cell) { result.has(cell) }
+  }
+
+  claim every from in result {
+    every to in cells {
+      if is_linked(from, to) { result.has(to) }
+    }
+  }
+
+  // Each link is from an earlier cell, so a ring of cells can't vouch for itself.
+  claim every at, cell in result {
+    is_source(cell) or any earlier in 0..at { is_linked(result[earlier], cell) }
+  }
+
+  var reached = List<Cell>()
+  while cells.first_where(
+    cell => not reached.has(cell)
+      and (is_source(cell) or reached.any(from => is_linked(from, cell)))
+  ) is some(found) {
+    reached.push(found)
+  }
+
+  reached
+}
