@@ -16,7 +16,12 @@ pub fn Cell.next(self, toward: Direction) -> Cell { Cell { x: @x + toward.dx, y:
 pub fn Cell.touches(self, other: Cell) -> Bool {
   claim result == ((@x - other.x).abs() + (@y - other.y).abs() == 1)
 
-  Direction.all.any(side => @next(side) == other)
+  (@x == other.x and are_consecutive(@y, other.y))
+    or (@y == other.y and are_consecutive(@x, other.x))
+}
+
+fn are_consecutive(a: Int, b: Int) -> Bool {
+  if a < b { a + 1 == b } else { b < a and b + 1 == a }
 }
 
 // Returns the cells that are sources, and all that a chain of links leads to from one.
