@@ -30,6 +30,7 @@ pub fn spread(
   is_source: fn(Cell) -> Bool,
   is_linked: fn(Cell, Cell) -> Bool,
 ) -> List<Cell> {
+  claim result.all_distinct(cell => cell)
   claim every cell in result { cells.has(cell) }
   claim every cell in cells {
     if is_source(cell) { result.has(cell) }

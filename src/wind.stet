@@ -116,6 +116,7 @@ pub fn roll(ground: Ground, weeds: [Cell], wind: Wind) -> List<Cell> {
 
 // Leaves out the clumps that are wholly beyond the map's edge. One that's partly over stays whole.
 pub fn remaining(ground: Ground, weeds: [Cell]) -> List<Cell> {
+  claim result.all_distinct(weed => weed)
   claim every weed in result { weeds.has(weed) }
   claim every weed in weeds {
     if not result.has(weed) {
