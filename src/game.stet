@@ -1,0 +1,70 @@
+// One attempt at a yard: its turns so far, the winds to come, and how it ends.
+import ./wind { Wind }
+import ./yard { Move, Yard }
+
+pub type Outcome = delivered | buried
+
+pub data Turn { before: Yard, move: Move }
+
+// The mail arrives after the last of `winds`.
+pub type Game {
+  pub readonly winds: List<Wind>,
+  pub readonly yard: Yard,
+  pub readonly past: List<Turn>,
+}
+  claim @past.size <= @winds.size
+  // Nothing that the player does changes the winds.
+  claim every method { @winds == old @winds }
+
+pub fn Game.new(take yard: Yard, take winds: List<Wind>) -> Game { Game { winds, yard, past: [] } }
+
+// The winds that are still to blow, with the next one first.
+pub fn Game.forecast(self) -> [Wind] { @winds[@past.size..] }
+
+// Returns none until the mail arrives.
+pub fn Game.outcome(self) -> Outcome? {
+  claim (result is none) == (@past.size < @winds.size)
+  claim (result == :delivered)
+    == (@past.size == @winds.size
+      and every weed in @yard.weeds { @yard.ground.tiles.get(weed) != :doorway })
+
+  if not @forecast().is_empty() { return none }
+  if @yard.is_doorway_clear() { :delivered } else { :buried }
+}
+
+// The keeper moves, and then the next wind blows. It fails with a Refusal, which costs no turn.
+pub fn Game.play(edit self, move: Move) {
+  require @past.size < @winds.size
+  claim if fails { identical(self, old self) }
+  claim if succeeds { @forecast() == (old self).forecast()[1..] }
+  claim if succeeds {
+    identical(@past, old @past + [Turn { before: old @yard, move }])
+  }
+
+  // The weeds are where the first wind of the forecast left them.
+  claim if succeeds {
+    every weed in @yard.weeds {
+      wind.roll(@yard.ground, old @yard.weeds, (old self).forecast()[0]).has(weed)
+    }
+  }
+
+  claim if succeeds {
+    every weed in wind.roll(@yard.ground, old @yard.weeds, (old self).forecast()[0]) {
+      @yard.weeds.has(weed) or not @yard.ground.is_on_map(weed)
+    }
+  }
+
+  before = @yard
+  @yard.act(move)
+  @yard.blow(@winds[@past.size])
+  @past.push(Turn { before, move })
+}
+
+// Takes back the last turn, if there was one.
+pub fn Game.undo(edit self) {
+  claim if (old @past).last() is some(turn) {
+    identical(@yard, turn.before) and identical(@past, (old @past)[..old @past.size - 1])
+  }
+
+  if @past.pop() is some(turn) { @yard = turn.before }
+}
