@@ -1,0 +1,50 @@
+// The colors and pictures. Each picture can be told from the others without its colors.
+import extra/tui { Color, Frame, Style }
+import ./ground { Tile }
+
+// A cell of the map takes this much of the screen, which makes it about square.
+pub const cell_columns = 4
+pub const cell_rows = 2
+
+pub const night: Color = :numbered(234)
+pub const cream: Color = :numbered(230)
+pub const sand: Color = :numbered(223)
+pub const dust: Color = :numbered(180)
+pub const wood: Color = :numbered(94)
+pub const bark: Color = :numbered(52)
+pub const adobe: Color = :numbered(173)
+pub const clay: Color = :numbered(130)
+pub const mat: Color = :numbered(116)
+pub const teal: Color = :numbered(23)
+pub const sage: Color = :numbered(28)
+pub const denim: Color = :numbered(19)
+
+// A picture with no background is drawn on whatever is under it.
+pub data Sprite { top: Text, bottom: Text, color: Color, background: Color? = none }
+
+pub table tile_sprite(tile: Tile) -> Sprite {
+  :sand      => Sprite { top: "    ", bottom: " ˙  ", color: dust }
+  :doorway   => Sprite { top: "░░░░", bottom: "░░░░", color: cream, background: mat }
+  :wall      => Sprite { top: "─┬──", bottom: "─┴─┬", color: clay, background: adobe }
+  :door      => Sprite { top: "┌──┐", bottom: "│ •│", color: mat, background: teal }
+  :cactus    => Sprite { top: "▌▐▌▐", bottom: "▀▜▛▀", color: sage }
+  :fence     => Sprite { top: "╂╂╂╂", bottom: "╂╂╂╂", color: wood }
+  :post      => Sprite { top: " ▟▙ ", bottom: " ██ ", color: bark }
+  :panel     => Sprite { top: "╔╦╦╗", bottom: "╚╩╩╝", color: cream, background: denim }
+  :shut_gate => Sprite { top: "┏><┓", bottom: "┗><┛", color: cream, background: wood }
+  :open_gate => Sprite { top: "┏  ┓", bottom: "┗  ┛", color: wood }
+}
+
+pub const keeper = Sprite { top: "▄██▄", bottom: "(••)", color: denim }
+
+// A weed shows the next of these with each cell that it rolls.
+pub const weeds: List<Sprite> = [
+  Sprite { top: "⣰⢟⡽⣆", bottom: "⠹⣞⣵⠏", color: bark },
+  Sprite { top: "⣰⢯⡻⣆", bottom: "⠹⣮⣳⠏", color: bark },
+]
+
+pub fn Sprite.draw(self, edit frame: Frame, column: Int, row: Int, under: Color) {
+  style = Style { color: @color, background: @background else under }
+  frame.put(column, row, @top, style)
+  frame.put(column, row + 1, @bottom, style)
+}
