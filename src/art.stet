@@ -1,6 +1,7 @@
 // The colors and pictures. Each picture can be told from the others without its colors.
 import extra/tui { Color, Frame, Style }
 import ./ground { Tile }
+import ./wind { Wind }
 
 // A cell of the map takes this much of the screen, which makes it about square.
 pub const cell_columns = 4
@@ -17,6 +18,9 @@ pub const clay: Color = :numbered(130)
 pub const mat: Color = :numbered(116)
 pub const teal: Color = :numbered(23)
 pub const sage: Color = :numbered(28)
+pub const gold: Color = :numbered(220)
+pub const lime: Color = :numbered(149)
+pub const coral: Color = :numbered(203)
 pub const denim: Color = :numbered(19)
 
 // A picture with no background is drawn on whatever is under it.
@@ -47,4 +51,15 @@ pub fn Sprite.draw(self, edit frame: Frame, column: Int, row: Int, under: Color)
   style = Style { color: @color, background: @background else under }
   frame.put(column, row, @top, style)
   frame.put(column, row + 1, @bottom, style)
+}
+
+pub fn arrow(wind: Wind) -> Str {
+  (plain, double) = match wind.toward {
+    :north => ("↑", "⇑")
+    :east => ("→", "⇒")
+    :south => ("↓", "⇓")
+    :west => ("←", "⇐")
+  }
+
+  if wind.is_gust { double } else { plain }
 }

@@ -1,0 +1,47 @@
+// What each key does.
+import extra/term_ui as ui
+import extra/tui { Key }
+import ./app { App }
+import ./grid { Direction }
+
+table direction_of(key: Key) -> Direction? {
+  :up or :char('w')    => :north
+  :right or :char('d') => :east
+  :down or :char('s')  => :south
+  :left or :char('a')  => :west
+  else                 => none
+}
+
+// Takes every key but those with Ctrl or Alt, which leaves Ctrl-C, Ctrl-L and Ctrl-Z to the
+// library.
+pub fn listen(edit app: App) {
+  ui.intercept_keys(event => {
+    :key(key, :plain) = event else return false
+    press(edit app, if key is :char(letter) { :char(letter.lower_ascii()) } else { key })
+    true
+  })
+}
+
+fn press(edit app: App, key: Key) {
+  if key == :char('q') { return ui.quit() }
+  match app.mode {
+    :playing => press_in_play(edit app, key)
+    :reaching => if direction_of(key) is some(toward) {
+      app.play(:reach(toward))
+    } else {
+      app.switch_to(:playing)
+    }
+  }
+}
+
+fn press_in_play(edit app: App, key: Key) {
+  if direction_of(key) is some(toward) { return app.walk(toward) }
+  match key {
+    :char(' ' | '.') => app.play(:wait)
+    :char('e') if app.game.outcome() is none => app.switch_to(:reaching)
+    :char('u' | 'z') | :backspace => app.undo()
+    :char('r') => app.open(app.level_index)
+    :enter => app.advance()
+    else => {}
+  }
+}
