@@ -21,6 +21,7 @@ pub const sage: Color = :numbered(28)
 pub const gold: Color = :numbered(220)
 pub const lime: Color = :numbered(149)
 pub const coral: Color = :numbered(203)
+pub const chili: Color = :numbered(160)
 pub const denim: Color = :numbered(19)
 
 // A picture with no background is drawn on whatever is under it.
@@ -38,6 +39,9 @@ pub table tile_sprite(tile: Tile) -> Sprite {
   :shut_gate => Sprite { top: "┏><┓", bottom: "┗><┛", color: cream, background: wood }
   :open_gate => Sprite { top: "┏  ┓", bottom: "┗  ┛", color: wood }
 }
+
+// A post that's about to cut a clump.
+pub const lit_post = Sprite { top: "!▟▙!", bottom: "!██!", color: cream, background: chili }
 
 pub const keeper = Sprite { top: "▄██▄", bottom: "(••)", color: denim }
 

@@ -3,6 +3,7 @@ import extra/tui { Color, Frame, Style }
 import ./art { Sprite, cell_columns, cell_rows }
 import ./grid { Cell }
 import ./ground { Ground }
+import ./preview { Preview }
 import ./yard { Yard }
 
 const sign = "POST OFFICE"
@@ -20,21 +21,50 @@ pub fn size_of(ground: Ground) -> (Int, Int) {
   ((corner.x + 1) * cell_columns, (corner.y + 1) * cell_rows)
 }
 
-pub fn draw(edit frame: Frame, yard: Yard) {
+pub fn draw(edit frame: Frame, yard: Yard, preview: Preview?) {
   for row in 0..frame.rows {
     frame.put(0, row, " ".repeat(frame.columns), Style { background: art.night })
   }
 
-  (columns, rows) = size_of(yard.ground)
+  ground = yard.ground
+  (columns, rows) = size_of(ground)
   origin = Origin { column: (frame.columns - columns) / 2, row: (frame.rows - rows) / 2 }
-  for cell, tile in yard.ground.tiles {
-    place(edit frame, origin, yard.ground, cell, art.tile_sprite(tile))
+  for cell, tile in ground.tiles {
+    place(edit frame, origin, ground, cell, art.tile_sprite(tile))
   }
 
-  draw_sign(edit frame, origin, yard.ground)
-  place(edit frame, origin, yard.ground, yard.ground.keeper, art.keeper)
+  draw_sign(edit frame, origin, ground)
+  place(edit frame, origin, ground, ground.keeper, art.keeper)
   for weed in yard.weeds {
-    place(edit frame, origin, yard.ground, weed, weed_sprite(yard.ground, yard.weeds, weed))
+    place(edit frame, origin, ground, weed, weed_sprite(ground, yard.weeds, weed))
+  }
+
+  if preview is some(shown) { draw_preview(edit frame, origin, yard, shown) }
+}
+
+// Lights the posts that cut and the weeds that they tear off, and puts arrows in each empty cell
+// that a weed is about to enter.
+fn draw_preview(edit frame: Frame, origin: Origin, yard: Yard, preview: Preview) {
+  for post in preview.cutting_posts(yard) {
+    place(edit frame, origin, yard.ground, post, art.lit_post)
+  }
+
+  for weed in preview.tearing {
+    place(edit frame, origin, yard.ground, weed, Sprite {
+      ..weed_sprite(yard.ground, yard.weeds, weed),
+      color: art.chili,
+    })
+  }
+
+  arrows = art.arrow(preview.wind).repeat(2)
+  for weed in preview.rolling {
+    cell = weed.next(preview.wind.toward)
+    if yard.weeds.has(cell) { continue }
+
+    (column, row) = origin.locate(cell)
+    color = if preview.wind.is_gust { art.chili } else { art.clay }
+    style = Style { color, background: floor_color(yard.ground, cell), bold: true }
+    frame.put(column + 1, if preview.wind.toward is :north { row + 1 } else { row }, arrows, style)
   }
 }
 

@@ -1,15 +1,10 @@
-import ./drawing
+import ./drawing { yard_of }
 import ./ground { Tile }
 import ./wind { Wind }
 
-fn yard_of(line: Str) -> Yard {
-  (map, weeds) = drawing.from_line(line)
-  Yard.new(map, weeds, 0)
-}
-
-fn picture(yard: Yard, size: (Int, Int)) -> List<Text> {
+fn picture(yard: Yard, size: (Int, Int), next: Wind? = none) -> List<Text> {
   var frame = Frame.new(size)
-  draw(edit frame, yard)
+  draw(edit frame, yard, next.map(wind => preview.of(yard, wind)))
   frame.text().lines().map(line => "{line.trim_end()}")
 }
 
@@ -30,8 +25,13 @@ test "the part of a clump that's over the edge is drawn in the margin" {
   expect picture(yard, (20, 2))[0] == "    ▄██▄    ⣰⢟⡽⣆⣰⢯⡻⣆"
 }
 
+test "the preview lights a post that cuts, and points where weeds will roll" {
+  lines = picture(yard_of("o!. o.K"), (12, 4), Wind { toward: :east })
+  expect lines[0] == "⣰⢟⡽⣆!▟▙!" and lines[2] == "⣰⢯⡻⣆ →→ ▄██▄"
+}
+
 test "every picture fills one cell, and no two are alike without color" {
-  sprites = Tile.all.map(art.tile_sprite) + art.weeds + [art.keeper]
+  sprites = Tile.all.map(art.tile_sprite) + art.weeds + [art.keeper, art.lit_post]
   expect sprites.all(
     sprite => tui.display_width(sprite.top) == cell_columns
       and tui.display_width(sprite.bottom) == cell_columns

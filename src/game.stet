@@ -1,4 +1,5 @@
 // One attempt at a yard: its turns so far, the winds to come, and how it ends.
+import ./preview { Preview }
 import ./wind { Wind }
 import ./yard { Move, Yard }
 
@@ -20,6 +21,9 @@ pub fn Game.new(take yard: Yard, take winds: List<Wind>) -> Game { Game { winds,
 
 // The winds that are still to blow, with the next one first.
 pub fn Game.forecast(self) -> [Wind] { @winds[@past.size..] }
+
+// Returns none once there's no wind left.
+pub fn Game.preview(self) -> Preview? { preview.of(@yard, try @forecast().first()) }
 
 // Returns none until the mail arrives.
 pub fn Game.outcome(self) -> Outcome? {

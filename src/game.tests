@@ -2,8 +2,7 @@ import ./drawing
 
 // The weed leaves the doorway on the first wind, and comes back on the second unless it's stopped.
 fn there_and_back() -> Game {
-  (map, weeds) = drawing.from_line("O.. K..")
-  Game.new(Yard.new(map, weeds, 0), [Wind { toward: :east }, Wind { toward: :west }])
+  Game.new(drawing.yard_of("O.. K.."), [Wind { toward: :east }, Wind { toward: :west }])
 }
 
 test "a doorway that has filled again when the mail arrives is a loss" {

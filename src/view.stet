@@ -64,13 +64,20 @@ fn draw_board(edit frame: Frame, app: App) {
     return frame.put(0, 0, "Make the window larger.", alarm)
   }
 
-  board.draw(edit frame, app.game.yard)
+  board.draw(edit frame, app.game.yard, app.game.preview())
 }
 
 fn status(app: App) -> (Text, Style) {
   if app.notice is some(notice) { return (notice, bright) }
   if app.mode is :reaching {
     return ("Use which way? A direction swings a gate, or lifts or sets a panel.", bright)
+  }
+
+  if app.game.preview() is some(preview) {
+    if preview.wind.is_gust { return ("A gust is next! No hook will hold.", alarm) }
+    if not preview.tearing.is_empty() {
+      return ("The lit post will cut the clump if the rest of it can roll.", alarm)
+    }
   }
 
   match app.game.outcome() {

@@ -1,6 +1,8 @@
 // A Session runs the view with no terminal.
+import random
 import ./app { LevelIndex }
-import ./grid { Cell }
+import ./grid { Cell, Direction }
+import ./wind
 import ./yard { Move }
 
 const up = "\x1b[A"
@@ -84,4 +86,46 @@ test "Enter goes on after a win, except from the last level" {
 test "a window that's too small for the map says so" {
   var app = App.new(), session = ui.Session.new((30, 12))
   expect render(edit session, edit app).contains("Make the window larger")
+}
+
+// Whether two weeds that touched have come apart in the last turn.
+fn has_just_broken(game: Game) -> Bool {
+  turn = game.past.last() else return false
+  before = turn.before.weeds
+  rolled = wind.roll(game.yard.ground, before, game.winds[game.past.size - 1])
+  for a, weed in before {
+    for b, other in before {
+      if weed.touches(other) and not rolled[a].touches(rolled[b]) { return true }
+    }
+  }
+
+  false
+}
+
+test "whatever the keeper does, a clump breaks only after the screen showed a gust or a lit post" (
+  index: LevelIndex,
+  seed: u64,
+) {
+  moves =
+    Direction.all.flat_map(way => [Move.step(way), :reach(way)].map(move => move)) + [Move.wait]
+  var app = App.new(), session = ui.Session.new((80, 24)), rng = random.new(seed)
+  app.open(index)
+  while app.game.outcome() is none {
+    screen = render(edit session, edit app)
+    was_warned = "⇑⇒⇓⇐".char_list().any(gust => screen.contains("Winds  {gust}!"))
+      or screen.contains(art.lit_post.top)
+    for move in moves {
+      var game = copy app.game
+      game.play(move) catch _ { continue }
+      expect was_warned or not has_just_broken(game)
+    }
+
+    app.play(moves[rng.below(moves.size)])
+  }
+}
+
+test "the first post and the first gust are announced, and do break a clump" {
+  expect screen_after(7, "").contains("The lit post") and has_just_broken(game_after(7, "dd"))
+  expect screen_after(8, "aw w ").contains("A gust is next")
+    and has_just_broken(game_after(8, "aw w  "))
 }

@@ -1,9 +1,4 @@
-import ./drawing
-
-fn yard_of(line: Str, panels: Size = 0) -> Yard {
-  (map, weeds) = drawing.from_line(line)
-  Yard.new(map, weeds, panels)
-}
+import ./drawing { yard_of }
 
 // Returns the drawing and the panels in hand after these moves, with no wind.
 fn after(line: Str, panels: Size, moves: [Move]) -> (Text, Size) {
