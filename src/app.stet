@@ -8,13 +8,18 @@ import ./yard { Move }
 
 pub type LevelIndex = Int where 0 <= it < levels.all.size
 
-// In `reaching`, the next direction says which cell to use.
-pub type Mode = playing | reaching
+pub type Mode =
+  | playing
+  | reaching  // The next direction says which cell to use.
+  | reading_rules
+  | choosing(LevelIndex)
 
 pub type App {
   pub readonly level_index: LevelIndex,
   pub readonly game: Game,
-  pub readonly mode: Mode = :playing,
+  pub readonly mode: Mode = :reading_rules,
+  // The levels that have been won in this sitting.
+  pub readonly delivered: Set<Int> = Set(),
   // Shown until the player next does something.
   pub readonly notice: Text? = none,
 }
@@ -55,4 +60,5 @@ pub fn App.play(edit self, move: Move) {
   @switch_to(:playing)
   if @game.outcome() is not none { return }
   @game.play(move) catch refusal { @notice = "{refusal.message}" }
+  if @game.outcome() == :delivered { _ = @delivered.add(@level_index) }
 }

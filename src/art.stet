@@ -24,6 +24,13 @@ pub const coral: Color = :numbered(203)
 pub const chili: Color = :numbered(160)
 pub const denim: Color = :numbered(19)
 
+// Styles of text.
+pub const plain = Style { color: cream, background: night }
+pub const muted = Style { ..plain, color: dust }
+pub const bright = Style { ..plain, color: gold, bold: true }
+pub const good = Style { ..plain, color: lime, bold: true }
+pub const alarm = Style { ..plain, color: coral, bold: true }
+
 // A picture with no background is drawn on whatever is under it.
 pub data Sprite { top: Text, bottom: Text, color: Color, background: Color? = none }
 
@@ -57,13 +64,17 @@ pub fn Sprite.draw(self, edit frame: Frame, column: Int, row: Int, under: Color)
   frame.put(column, row + 1, @bottom, style)
 }
 
+pub fn fill_with_night(edit frame: Frame) {
+  for row in 0..frame.rows { frame.put(0, row, " ".repeat(frame.columns), plain) }
+}
+
 pub fn arrow(wind: Wind) -> Str {
-  (plain, double) = match wind.toward {
+  (single, double) = match wind.toward {
     :north => ("↑", "⇑")
     :east => ("→", "⇒")
     :south => ("↓", "⇓")
     :west => ("←", "⇐")
   }
 
-  if wind.is_gust { double } else { plain }
+  if wind.is_gust { double } else { single }
 }

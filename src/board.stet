@@ -22,10 +22,7 @@ pub fn size_of(ground: Ground) -> (Int, Int) {
 }
 
 pub fn draw(edit frame: Frame, yard: Yard, preview: Preview?) {
-  for row in 0..frame.rows {
-    frame.put(0, row, " ".repeat(frame.columns), Style { background: art.night })
-  }
-
+  art.fill_with_night(edit frame)
   ground = yard.ground
   (columns, rows) = size_of(ground)
   origin = Origin { column: (frame.columns - columns) / 2, row: (frame.rows - rows) / 2 }

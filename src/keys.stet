@@ -1,7 +1,7 @@
 // What each key does.
 import extra/term_ui as ui
 import extra/tui { Key }
-import ./app { App }
+import ./app { App, LevelIndex }
 import ./grid { Direction }
 
 table direction_of(key: Key) -> Direction? {
@@ -26,6 +26,8 @@ fn press(edit app: App, key: Key) {
   if key == :char('q') { return ui.quit() }
   match app.mode {
     :playing => press_in_play(edit app, key)
+    :reading_rules => app.switch_to(:playing)
+    :choosing(index) => press_in_list(edit app, key, index)
     :reaching => if direction_of(key) is some(toward) {
       app.play(:reach(toward))
     } else {
@@ -41,7 +43,21 @@ fn press_in_play(edit app: App, key: Key) {
     :char('e') if app.game.outcome() is none => app.switch_to(:reaching)
     :char('u' | 'z') | :backspace => app.undo()
     :char('r') => app.open(app.level_index)
+    :char('l') => app.switch_to(:choosing(app.level_index))
+    :char('?') => app.switch_to(:reading_rules)
     :enter => app.advance()
+    else => {}
+  }
+}
+
+fn press_in_list(edit app: App, key: Key, index: LevelIndex) {
+  if direction_of(key) is some(toward) and LevelIndex.of(index + toward.dy) is some(next) {
+    return app.switch_to(:choosing(next))
+  }
+
+  match key {
+    :enter | :char(' ') => app.open(index)
+    :escape | :char('l') => app.switch_to(:playing)
     else => {}
   }
 }

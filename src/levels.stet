@@ -77,7 +77,7 @@ pub const all: List<Level> = [
   },
   Level {
     name: "A Second Pair of Hands",
-    lesson: "You're carrying a fence panel, which stops weeds as well as you do. To set it "
+    lesson: "You start with a fence panel, which stops weeds as well as you do. To set it "
       + "down, press E and then a direction.",
     drawing: """
       ...####...

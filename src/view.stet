@@ -1,45 +1,116 @@
 // What the screen shows.
 import extra/term_ui as ui
 import extra/tui { Frame, Run, Style }
-import ./app { App }
-import ./art
+import ./app { App, LevelIndex }
+import ./art { alarm, bright, good, muted, plain }
 import ./board
 import ./game { Game }
 import ./keys
+import ./legend
 import ./levels
 
-const plain = Style { color: art.cream, background: art.night }
-const muted = Style { ..plain, color: art.dust }
-const bright = Style { ..plain, color: art.gold, bold: true }
-const good = Style { ..plain, color: art.lime, bold: true }
-const alarm = Style { ..plain, color: art.coral, bold: true }
+const rules: List<(Text, Text)> = [
+  (
+    "Wind",
+    "Weeds are too prickly to push. After each of your turns, the wind rolls every "
+      + "loose one a cell. The forecast never changes.",
+  ),
+  (
+    "Clumps",
+    "Weeds that touch side by side hook into a clump, which moves only if all of it "
+      + "can. It's gone once all of it is over the edge.",
+  ),
+  (
+    "Breaks",
+    "In a gust (⇒!) no hook holds. A post keeps the line of weeds that blows into "
+      + "it, and lets the rest tear away.",
+  ),
+  (
+    "You",
+    "Step with the arrows or WASD, or wait with Space. Weeds stop against you, shut "
+      + "gates and panels, as they do against a wall.",
+  ),
+  (
+    "Hands",
+    "Walk into a gate to open it, or a panel to lift it. E and then a direction "
+      + "shuts a gate or sets a panel down. Each takes a turn.",
+  ),
+]
 
 // This runs again after every key or timer, so it changes the state only inside a handler.
 pub fn show(edit app: App) {
   keys.listen(edit app)
-  ui.column(height: :fill, padding: (1, 0), style: plain, () => {
-    title(app)
-    forecast(app.game)
-    ui.canvas((edit frame) => draw_board(edit frame, app))
-    ui.column(height: :fixed(2), () => ui.text(app.level().lesson, style: muted))
-    (message, style) = status(app)
-    ui.label(message, style: style)
-    key_line([
-      ("←↑↓→", "step"),
-      ("Space", "wait"),
-      ("E", "use"),
-      ("U", "undo"),
-      ("R", "restart"),
-      ("Q", "quit"),
-    ])
+  ui.column(height: :fill, padding: (1, 0), style: plain, () => match app.mode {
+    :playing | :reaching => play_page(app)
+    :reading_rules => rules_page()
+    :choosing(index) => levels_page(app, index)
   })
 }
 
+fn rules_page() {
+  ui.column(height: :fill, gap: 1, padding: (2, 1), () => {
+    ui.label("TUMBLEWEED DELIVERY", style: bright)
+    ui.text(
+      "You keep a desert post office, and its only door is buried in tumbleweeds. The "
+        + "doorway has to be clear when the mail arrives, after the last wind."
+    )
+    for (topic, rule) in rules {
+      ui.row(() => {
+        ui.label(topic, style: good, width: :fixed(8))
+        ui.text(rule, style: muted, width: :fill)
+      })
+    }
+  })
+
+  key_line([("Any key", "play"), ("Q", "quit")])
+}
+
+fn levels_page(app: App, selected: LevelIndex) {
+  ui.column(height: :fill, padding: (2, 1), () => {
+    ui.label("THE MAIL ROUTE", style: bright)
+    ui.label("")
+    for index, level in levels.all {
+      mark = if app.delivered.has(index) { "delivered" } else { "" }
+      line = "{"{index + 1}".pad_start(3)}  {level.name.pad_end(26)}{mark.pad_end(10)}"
+      ui.label(line, style: Style {
+        ..if app.delivered.has(index) { good } else { plain },
+        reverse: index == selected,
+      })
+    }
+  })
+
+  key_line([("↑↓", "choose"), ("Enter", "play"), ("Esc", "back"), ("Q", "quit")])
+}
+
+fn play_page(app: App) {
+  title(app)
+  forecast(app.game)
+  board_and_legend(app)
+  ui.column(height: :fixed(2), () => ui.text(app.level().lesson, style: muted))
+  (message, style) = status(app)
+  ui.label(message, style: style)
+  key_line([
+    ("←↑↓→", "step"),
+    ("Space", "wait"),
+    ("E", "use"),
+    ("U", "undo"),
+    ("R", "retry"),
+    ("L", "levels"),
+    ("?", "rules"),
+    ("Q", "quit"),
+  ])
+}
+
 fn title(app: App) {
+  panels = app.game.yard.panels_in_hand
   ui.styled_text([
     Run { text: "TUMBLEWEED DELIVERY", style: bright },
     Run { text: "   {app.level_index + 1}/{levels.all.size}  ", style: muted },
     Run { text: app.level().name, style: plain },
+    Run {
+      text: if panels > 0 { "   carrying {panels.with_noun("panel", "panels")}" } else { "" },
+      style: good,
+    },
   ])
 }
 
@@ -56,6 +127,20 @@ fn forecast(game: Game) {
 
   runs.push(Run { text: " mail in {winds.size.with_noun("turn", "turns")}", style: plain })
   ui.styled_text(runs)
+}
+
+// The legend gives way if the map would be left without a margin.
+fn board_and_legend(app: App) {
+  (map_columns, _) = board.size_of(app.game.yard.ground)
+  ui.with_size((columns, _rows) => ui.row(height: :fill, () => {
+    ui.canvas((edit frame) => draw_board(edit frame, app))
+    if columns >= map_columns + 2 * art.cell_columns + legend.columns {
+      ui.canvas(
+        width: :fixed(legend.columns),
+        (edit frame) => legend.draw(edit frame, app.game.yard),
+      )
+    }
+  }))
 }
 
 fn draw_board(edit frame: Frame, app: App) {
@@ -85,7 +170,7 @@ fn status(app: App) -> (Text, Style) {
       ("Delivered! That was the last stop on the route.", good)
     some(:delivered) => ("Delivered! Press Enter for the next stop.", good)
     some(:buried) =>
-      ("The doorway is buried, and the mail rides on. U undoes, and R restarts.", alarm)
+      ("The doorway is buried, and the mail rides on. U undoes, and R tries again.", alarm)
     none if app.game.yard.is_doorway_clear() =>
       ("The doorway is clear. Keep it so until the mail comes.", good)
     none => ("Clear the doorway before the mail arrives.", plain)

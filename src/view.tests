@@ -85,6 +85,7 @@ test "Enter goes on after a win, except from the last level" {
 
 test "a window that's too small for the map says so" {
   var app = App.new(), session = ui.Session.new((30, 12))
+  app.open(0)
   expect render(edit session, edit app).contains("Make the window larger")
 }
 
@@ -128,4 +129,38 @@ test "the first post and the first gust are announced, and do break a clump" {
   expect screen_after(7, "").contains("The lit post") and has_just_broken(game_after(7, "dd"))
   expect screen_after(8, "aw w ").contains("A gust is next")
     and has_just_broken(game_after(8, "aw w  "))
+}
+
+test "the legend explains only what's in the level" {
+  expect screen_after(0, "").contains("Doorway")
+  expect screen_after(11, "").contains(each("Gate", "Panel", "Post"))
+  expect not screen_after(0, "").contains(each("Gate", "Panel", "Post"))
+}
+
+test "the screen says when the keeper is carrying a panel" {
+  expect screen_after(5, "").contains("carrying 1 panel")
+  expect not screen_after(5, "ed").contains("carrying")
+}
+
+test "the program opens on the rules, and the key that leaves them isn't a move" {
+  var app = App.new(), session = ui.Session.new((80, 24))
+  expect render(edit session, edit app).contains("Each takes a turn.")
+  session.send_keys("d")
+  expect render(edit session, edit app).contains("mail in 4 turns")
+  expect game_after(0, "d? ") == game_after(0, "d")
+}
+
+test "the list opens any level, and stops at its ends" {
+  expect game_after(0, "lss\r") == game_after(2, "")
+  expect game_after(0, "l{up}\r") == game_after(0, "")
+  expect game_after(10, "lsss\r") == game_after(11, "")
+}
+
+test "leaving the list keeps the game as it was" {
+  expect game_after(0, "dls\x1b ") == game_after(0, "d ")
+}
+
+test "the list marks the levels that were won, and no others" {
+  expect screen_after(0, " wd \rl").count("delivered") == 1
+  expect screen_after(0, "    l").count("delivered") == 0
 }
