@@ -2,6 +2,7 @@
 // keys or the screen.
 import ./game { Game }
 import ./grid { Direction }
+import ./hint
 import ./level { Level }
 import ./levels
 import ./yard { Move }
@@ -47,6 +48,10 @@ pub fn App.advance(edit self) {
 pub fn App.undo(edit self) {
   @game.undo()
   @switch_to(:playing)
+}
+
+pub fn App.ask_for_hint(edit self) {
+  if @game.outcome() != :delivered { @notice = hint.of(@level(), @game).message() }
 }
 
 // Walking into a shut gate opens it, and walking into a panel picks it up.

@@ -1,10 +1,10 @@
 // Cells of the map, and the four ways between them.
 
-pub table Direction | dx: Int | dy: Int {
-  north             | 0       | -1
-  east              | 1       | 0
-  south             | 0       | 1
-  west              | -1      | 0
+pub table Direction | dx: Int | dy: Int | on_screen: Str {
+  north             | 0       | -1      | "up"
+  east              | 1       | 0       | "right"
+  south             | 0       | 1       | "down"
+  west              | -1      | 0       | "left"
 }
 
 // The map's top left cell is (0, 0). A cell may lie beyond the map's edge.

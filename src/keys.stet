@@ -42,6 +42,7 @@ fn press_in_play(edit app: App, key: Key) {
     :char(' ' | '.') => app.play(:wait)
     :char('e') if app.game.outcome() is none => app.switch_to(:reaching)
     :char('u' | 'z') | :backspace => app.undo()
+    :char('h') => app.ask_for_hint()
     :char('r') => app.open(app.level_index)
     :char('l') => app.switch_to(:choosing(app.level_index))
     :char('?') => app.switch_to(:reading_rules)

@@ -95,7 +95,8 @@ fn play_page(app: App) {
     ("E", "use"),
     ("U", "undo"),
     ("R", "retry"),
-    ("L", "levels"),
+    ("H", "hint"),
+    ("L", "list"),
     ("?", "rules"),
     ("Q", "quit"),
   ])

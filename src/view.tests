@@ -164,3 +164,16 @@ test "the list marks the levels that were won, and no others" {
   expect screen_after(0, " wd \rl").count("delivered") == 1
   expect screen_after(0, "    l").count("delivered") == 0
 }
+
+test "H gives a hint, which costs no turn" {
+  expect screen_after(0, " h").contains("Hint: step up.")
+    and game_after(0, " h") == game_after(0, " ")
+  expect screen_after(5, "h").contains("Hint: press E, and then right.")
+  expect screen_after(0, "    h").contains("Hint: undo 3 turns")
+  expect screen_after(0, " wd h").contains("Delivered!")
+}
+
+test "the keys fit on the last row" {
+  expect screen_after(0, "").lines()[23].trim()
+    == "←↑↓→ step  Space wait  E use  U undo  R retry  H hint  L list  ? rules  Q quit"
+}
