@@ -23,6 +23,8 @@ pub type App {
   pub readonly delivered: Set<Int> = Set(),
   // Shown until the player next does something.
   pub readonly notice: Text? = none,
+  // True for a moment after each turn, while the weeds are drawn on their way.
+  pub readonly is_mid_roll: Bool = false,
 }
 
 pub fn App.new() -> App { App { level_index: 0, game: levels.all[0].start() } }
@@ -32,7 +34,10 @@ pub fn App.level(self) -> read Level { levels.all[@level_index] }
 pub fn App.switch_to(edit self, mode: Mode) {
   @mode = mode
   @notice = none
+  @settle()
 }
+
+pub fn App.settle(edit self) { @is_mid_roll = false }
 
 pub fn App.open(edit self, index: LevelIndex) {
   @level_index = index
@@ -64,6 +69,11 @@ pub fn App.walk(edit self, toward: Direction) {
 pub fn App.play(edit self, move: Move) {
   @switch_to(:playing)
   if @game.outcome() is not none { return }
-  @game.play(move) catch refusal { @notice = "{refusal.message}" }
+  @game.play(move) catch refusal {
+    @notice = "{refusal.message}"
+    return
+  }
+
+  @is_mid_roll = true
   if @game.outcome() == :delivered { _ = @delivered.add(@level_index) }
 }

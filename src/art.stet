@@ -41,14 +41,16 @@ pub table tile_sprite(tile: Tile) -> Sprite {
   :door      => Sprite { top: "┌──┐", bottom: "│ •│", color: mat, background: teal }
   :cactus    => Sprite { top: "▌▐▌▐", bottom: "▀▜▛▀", color: sage }
   :fence     => Sprite { top: "╂╂╂╂", bottom: "╂╂╂╂", color: wood }
-  :post      => Sprite { top: " ▟▙ ", bottom: " ██ ", color: bark }
+  :post      => Sprite { top: "▄▄▄▄", bottom: " ██ ", color: bark }
   :panel     => Sprite { top: "╔╦╦╗", bottom: "╚╩╩╝", color: cream, background: denim }
   :shut_gate => Sprite { top: "┏><┓", bottom: "┗><┛", color: cream, background: wood }
   :open_gate => Sprite { top: "┏  ┓", bottom: "┗  ┛", color: wood }
 }
 
 // A post that's about to cut a clump.
-pub const lit_post = Sprite { top: "!▟▙!", bottom: "!██!", color: cream, background: chili }
+pub const lit_post = Sprite { top: "▄▄▄▄", bottom: "!██!", color: cream, background: chili }
+
+pub const letter = Sprite { top: `|\/|`, bottom: "|__|", color: chili, background: cream }
 
 pub const keeper = Sprite { top: "▄██▄", bottom: "(••)", color: denim }
 

@@ -4,6 +4,7 @@ import ./art { Sprite, cell_columns, cell_rows }
 import ./grid { Cell }
 import ./ground { Ground }
 import ./preview { Preview }
+import ./wind { Wind }
 import ./yard { Yard }
 
 const sign = "POST OFFICE"
@@ -22,21 +23,56 @@ pub fn size_of(ground: Ground) -> (Int, Int) {
 }
 
 pub fn draw(edit frame: Frame, yard: Yard, preview: Preview?) {
-  art.fill_with_night(edit frame)
-  ground = yard.ground
+  origin = draw_ground(edit frame, yard.ground)
+  for weed in yard.weeds {
+    place(edit frame, origin, yard.ground, weed, weed_sprite(yard.ground, yard.weeds, weed))
+  }
+
+  if preview is some(shown) { draw_preview(edit frame, origin, yard, shown) }
+}
+
+// Draws the weeds halfway to where the wind takes them, so that the eye can follow which ones roll.
+pub fn draw_mid_roll(edit frame: Frame, ground: Ground, weeds: [Cell], blowing: Wind) {
+  origin = draw_ground(edit frame, ground)
+  for at, landed in wind.roll(ground, weeds, blowing) {
+    (from_column, from_row) = origin.locate(weeds[at])
+    (to_column, to_row) = origin.locate(landed)
+    sprite = weed_sprite(ground, weeds, weeds[at])
+    sprite.draw(
+      edit frame,
+      (from_column + to_column) / 2,
+      (from_row + to_row) / 2,
+      floor_color(ground, weeds[at]),
+    )
+  }
+}
+
+// Lays the mail on each cell of the doorway but the keeper's.
+pub fn draw_delivered(edit frame: Frame, yard: Yard) {
+  draw(edit frame, yard, none)
+  origin = origin_in(frame, yard.ground)
+  for cell, tile in yard.ground.tiles {
+    if tile is :doorway and cell != yard.ground.keeper {
+      place(edit frame, origin, yard.ground, cell, art.letter)
+    }
+  }
+}
+
+fn origin_in(frame: Frame, ground: Ground) -> Origin {
   (columns, rows) = size_of(ground)
-  origin = Origin { column: (frame.columns - columns) / 2, row: (frame.rows - rows) / 2 }
+  Origin { column: (frame.columns - columns) / 2, row: (frame.rows - rows) / 2 }
+}
+
+fn draw_ground(edit frame: Frame, ground: Ground) -> Origin {
+  art.fill_with_night(edit frame)
+  origin = origin_in(frame, ground)
   for cell, tile in ground.tiles {
     place(edit frame, origin, ground, cell, art.tile_sprite(tile))
   }
 
   draw_sign(edit frame, origin, ground)
   place(edit frame, origin, ground, ground.keeper, art.keeper)
-  for weed in yard.weeds {
-    place(edit frame, origin, ground, weed, weed_sprite(ground, yard.weeds, weed))
-  }
-
-  if preview is some(shown) { draw_preview(edit frame, origin, yard, shown) }
+  origin
 }
 
 // Lights the posts that cut and the weeds that they tear off, and puts arrows in each empty cell

@@ -1,6 +1,5 @@
 import ./drawing { yard_of }
 import ./ground { Tile }
-import ./wind { Wind }
 
 fn picture(yard: Yard, size: (Int, Int), next: Wind? = none) -> List<Text> {
   var frame = Frame.new(size)
@@ -27,11 +26,11 @@ test "the part of a clump that's over the edge is drawn in the margin" {
 
 test "the preview lights a post that cuts, and points where weeds will roll" {
   lines = picture(yard_of("o!. o.K"), (12, 4), Wind { toward: :east })
-  expect lines[0] == "⣰⢟⡽⣆!▟▙!" and lines[2] == "⣰⢯⡻⣆ →→ ▄██▄"
+  expect lines[1].starts_with("⠹⣞⣵⠏!██!") and lines[2] == "⣰⢯⡻⣆ →→ ▄██▄"
 }
 
 test "every picture fills one cell, and no two are alike without color" {
-  sprites = Tile.all.map(art.tile_sprite) + art.weeds + [art.keeper, art.lit_post]
+  sprites = Tile.all.map(art.tile_sprite) + art.weeds + [art.keeper, art.lit_post, art.letter]
   expect sprites.all(
     sprite => tui.display_width(sprite.top) == cell_columns
       and tui.display_width(sprite.bottom) == cell_columns

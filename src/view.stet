@@ -9,11 +9,14 @@ import ./keys
 import ./legend
 import ./levels
 
+const roll_time = 70ms
+
 const rules: List<(Text, Text)> = [
   (
     "Wind",
     "Weeds are too prickly to push. After each of your turns, the wind rolls every "
-      + "loose one a cell. The forecast never changes.",
+      + "loose one a cell. The forecast never changes, and arrows on "
+      + "the sand show what will roll if you wait.",
   ),
   (
     "Clumps",
@@ -40,6 +43,7 @@ const rules: List<(Text, Text)> = [
 // This runs again after every key or timer, so it changes the state only inside a handler.
 pub fn show(edit app: App) {
   keys.listen(edit app)
+  if app.is_mid_roll and ui.after("roll {app.game.past.size}", roll_time) { app.settle() }
   ui.column(height: :fill, padding: (1, 0), style: plain, () => match app.mode {
     :playing | :reaching => play_page(app)
     :reading_rules => rules_page()
@@ -150,7 +154,19 @@ fn draw_board(edit frame: Frame, app: App) {
     return frame.put(0, 0, "Make the window larger.", alarm)
   }
 
-  board.draw(edit frame, app.game.yard, app.game.preview())
+  game = app.game
+  if app.is_mid_roll and game.past.last() is some(turn) {
+    board.draw_mid_roll(
+      edit frame,
+      game.yard.ground,
+      turn.before.weeds,
+      game.winds[game.past.size - 1],
+    )
+  } else if game.outcome() == :delivered {
+    board.draw_delivered(edit frame, game.yard)
+  } else {
+    board.draw(edit frame, game.yard, game.preview())
+  }
 }
 
 fn status(app: App) -> (Text, Style) {

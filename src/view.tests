@@ -12,12 +12,18 @@ fn render(edit session: ui.Session, edit app: App) -> Text {
   session.render((edit provider) => with ui.View = edit provider { show(edit app) }).text()
 }
 
+fn render_settled(edit session: ui.Session, edit app: App) -> Text {
+  _ = render(edit session, edit app)
+  session.advance(roll_time)
+  render(edit session, edit app)
+}
+
 // Opens a level, types the keys, and returns the state and the screen.
 fn after(index: LevelIndex, typed: Str) -> (App, Text) {
   var app = App.new(), session = ui.Session.new((80, 24))
   app.open(index)
   session.send_keys(typed, uses_alt: false)
-  screen = render(edit session, edit app)
+  screen = render_settled(edit session, edit app)
   (app, screen)
 }
 
@@ -112,9 +118,9 @@ test "whatever the keeper does, a clump breaks only after the screen showed a gu
   var app = App.new(), session = ui.Session.new((80, 24)), rng = random.new(seed)
   app.open(index)
   while app.game.outcome() is none {
-    screen = render(edit session, edit app)
+    screen = render_settled(edit session, edit app)
     was_warned = "⇑⇒⇓⇐".char_list().any(gust => screen.contains("Winds  {gust}!"))
-      or screen.contains(art.lit_post.top)
+      or screen.contains(art.lit_post.bottom)
     for move in moves {
       var game = copy app.game
       game.play(move) catch _ { continue }
@@ -176,4 +182,31 @@ test "H gives a hint, which costs no turn" {
 test "the keys fit on the last row" {
   expect screen_after(0, "").lines()[23].trim()
     == "←↑↓→ step  Space wait  E use  U undo  R retry  H hint  L list  ? rules  Q quit"
+}
+
+fn weed_row(screen: Str) -> Int? { screen.lines().find_where(line => line.contains("⣰")) }
+
+test "a weed is drawn halfway, and then settles" {
+  var app = App.new(), session = ui.Session.new((50, 24))
+  app.open(0)
+  start = weed_row(render(edit session, edit app)) else panic("no weed is drawn")
+  session.send_keys(" ")
+  expect weed_row(render(edit session, edit app)) == start + 1
+  session.advance(roll_time)
+  expect weed_row(render(edit session, edit app)) == start + 2
+}
+
+test "letters land in the doorway after a win, and only then" {
+  expect screen_after(0, " wd ").count(art.letter.top) == 2
+  expect screen_after(0, each(" wd", "    ")).count(art.letter.top) == 0
+}
+
+test "any keys can be typed in a window of any size" (choices: List<u8>, columns: u8, rows: u8) {
+  typed = ["w", "a", "s", "d", " ", "e", "u", "r", "h", "l", "?", "\r", "\x1b", "x"]
+  var app = App.new(), session = ui.Session.new((Int(columns) / 2, Int(rows) / 6))
+  for choice in choices {
+    session.send_keys(typed[choice % typed.size], uses_alt: false)
+    _ = render(edit session, edit app)
+    expect app.game.winds == app.level().start().winds
+  }
 }
