@@ -1,11 +1,24 @@
-// Types into the built program, PROGRAM, on a terminal of its own, and checks what it draws.
-//
-// Keep this to starting, a key or two and quitting. Test whole screens with a ui.Session.
+// Plays every level of the built program, PROGRAM, on a terminal of its own, and then quits.
 import exec
 import net
 import settings
 import tasks
 import extra/tui
+
+const winning_keys: List<Text> = [
+  ".wd.",
+  "wd.d..",
+  "aa....d",
+  "aaaes..s",
+  "eassaaaaew.",
+  "eda.a.s.",
+  "edseaw..s..",
+  "dd.a.a.",
+  "aw.w..s",
+  "edddw.w.dd..",
+  "ed..saa.w..",
+  "aewwwdew.d....",
+]
 
 // Plays the program's output on `screen`, which is a terminal emulator, until that shows `text`.
 fn wait_for(terminal: net.Conn, edit screen: tui.Pane, text: Str) {
@@ -25,15 +38,19 @@ fn main() {
     input_permit: exec.any_input(),
   }
 
-  // To pass arguments, write "{program} ARG" in place of `program`.
   :started(child) = exec.start(program, options) else panic("it didn't start")
   terminal = Exec.stream(child, :input) else panic("it has no terminal")
   var screen = tui.Pane.new(80, 24, 0)
   wait_for(terminal, edit screen, "Any key")
-  terminal.add("\r".bytes)
-  wait_for(terminal, edit screen, "mail in 4 turns")
-  terminal.add(" wd ".bytes)
-  wait_for(terminal, edit screen, "Delivered!")
+  for at, keys in winning_keys {
+    terminal.add("\r".bytes)
+    wait_for(terminal, edit screen, " {at + 1}/{winning_keys.size} ")
+    wait_for(terminal, edit screen, "mail in")
+    terminal.add(keys.bytes)
+    wait_for(terminal, edit screen, "Delivered!")
+  }
+
+  wait_for(terminal, edit screen, "last stop")
   terminal.add("q".bytes)
 
   // Read to the end, since it can't end while the terminal's buffer is full.
