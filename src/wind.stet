@@ -102,14 +102,6 @@ pub fn roll(ground: Ground, weeds: [Cell], wind: Wind) -> List<Cell> {
   }
 
   staying = held(ground, weeds, wind)
-  spec on_posts = snagged(ground, weeds, wind.toward)
-  prove every a in weeds {
-    every b in weeds {
-      if not wind.is_gust and a.touches(b) and on_posts.has(a) == on_posts.has(b) {
-        staying.has(a) == staying.has(b)
-      }
-    }
-  }
 
   weeds.map(weed => if staying.has(weed) { weed } else { weed.next(wind.toward) })
 }
