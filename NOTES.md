@@ -15,3 +15,13 @@ SPEC.md is a short brief. These are the readings that were chosen, for the owner
 5. I can't push a weed, and a weed never lands on me, on another weed or on anything solid.
 6. I win exactly when the mail arrives at a clear doorway.
 7. Every level can be won, and none by standing still.
+
+## Other rules
+- Swinging a gate, and lifting or setting a panel, each take a turn. A refused move takes none, and the screen says why.
+- The keeper can't leave the map. She may stand in the doorway, which still counts as clear.
+- A gate can't be shut on a weed. A panel stands only on bare sand, so never in the doorway or a gateway.
+- Weeds that a gust or a post has parted hook again if they still touch when the turn ends.
+- A post cuts only what the wind drives straight into it. Walls, fences and cacti never cut.
+- Hints know one solution for each level. Off that route they say how far to undo, even if another win is still possible.
+- The list of levels marks those won since the program started.
+- In a window too small for the map, a message takes its place. The legend is dropped first.
