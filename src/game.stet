@@ -39,6 +39,8 @@ pub fn Game.outcome(self) -> Outcome? {
 // The keeper moves, and then the next wind blows. It fails with a Refusal, which costs no turn.
 pub fn Game.play(edit self, move: Move) {
   require @past.size < @winds.size
+  claim succeeds == (old @yard).allows(move)
+  claim if succeeds { @yard.follows_from(old @yard, move) }
   claim if fails { identical(self, old self) }
   claim if succeeds { @forecast() == (old self).forecast()[1..] }
   claim if succeeds {

@@ -46,9 +46,66 @@ spec fn Yard.panel_count(self) -> Int {
   @panels_in_hand + @ground.tiles.values().count(tile => tile == :panel)
 }
 
+// Whether the keeper may make this move.
+pub spec fn Yard.allows(self, move: Move) -> Bool {
+  match move {
+    :wait => true
+    :step(toward) => {
+      cell = @ground.keeper.next(toward)
+      not @weeds.has(cell) and @ground.tiles.get(cell) is some(:sand | :doorway | :open_gate)
+    }
+    :reach(toward) => {
+      cell = @ground.keeper.next(toward)
+      not @weeds.has(cell)
+        and (@ground.tiles.get(cell) is some(:shut_gate | :open_gate | :panel)
+          or (@ground.tiles.get(cell) == :sand and @panels_in_hand > 0))
+    }
+  }
+}
+
+// Whether the keeper, the tiles and her panels are just as this move leaves those of `before`.
+pub spec fn Yard.follows_from(self, before: Yard, move: Move) -> Bool {
+  from = before.ground.keeper
+  panels_gained = @panels_in_hand - before.panels_in_hand
+  match move {
+    :wait => identical(@ground, before.ground) and panels_gained == 0
+    :step(toward) => @ground.keeper == from.next(toward)
+      and identical(@ground.tiles, before.ground.tiles)
+      and panels_gained == 0
+    :reach(toward) => {
+      cell = from.next(toward)
+      was = before.ground.tiles.get(cell)
+      now = @ground.tiles.get(cell)
+      @ground.keeper == from
+        and every other: Cell {
+          other == cell or @ground.tiles.get(other) == before.ground.tiles.get(other)
+        }
+        and ((was == :shut_gate and now == :open_gate and panels_gained == 0)
+          or (was == :open_gate and now == :shut_gate and panels_gained == 0)
+          or (was == :panel and now == :sand and panels_gained == 1)
+          or (was == :sand and now == :panel and panels_gained == -1))
+    }
+  }
+}
+
 // The keeper's half of a turn. It fails with a Refusal.
 pub fn Yard.act(edit self, move: Move) {
+  claim succeeds == (old self).allows(move)
+  claim if succeeds { @follows_from(old self, move) }
   claim if fails { identical(self, old self) }
+
+  // She can't jump, or change a tile that isn't beside her.
+  spec from = old @ground.keeper
+  claim @ground.keeper == from or @ground.keeper.touches(from)
+  claim every cell: Cell {
+    @ground.tiles.get(cell) == (old @ground).tiles.get(cell) or cell.touches(from)
+  }
+
+  // A gate stays a gate, and nothing else becomes one.
+  claim every cell: Cell {
+    (@ground.tiles.get(cell) is some(:shut_gate | :open_gate))
+      == ((old @ground).tiles.get(cell) is some(:shut_gate | :open_gate))
+  }
 
   // She can't push a weed, move a post or the doorway, or lose a panel.
   claim @weeds == old @weeds
