@@ -17,10 +17,19 @@ pub type Game {
   // Nothing that the player does changes the winds.
   claim every method { @winds == old @winds }
 
-pub fn Game.new(take yard: Yard, take winds: List<Wind>) -> Game { Game { winds, yard, past: [] } }
+pub fn Game.new(take yard: Yard, take winds: List<Wind>) -> Game {
+  claim identical(result.yard, old yard) and result.winds == old winds and result.past.is_empty()
+
+  Game { winds, yard, past: [] }
+}
 
 // The winds that are still to blow, with the next one first.
-pub fn Game.forecast(self) -> [Wind] { @winds[@past.size..] }
+pub fn Game.forecast(self) -> [Wind] {
+  claim result.size == @winds.size - @past.size
+  claim every at, shown in result { shown == @winds[@past.size + at] }
+
+  @winds[@past.size..]
+}
 
 // Returns none once there's no wind left.
 pub fn Game.preview(self) -> Preview? { preview.of(@yard, try @forecast().first()) }
@@ -56,7 +65,15 @@ pub fn Game.play(edit self, move: Move) {
 
   claim if succeeds {
     every weed in wind.roll(@yard.ground, old @yard.weeds, (old self).forecast()[0]) {
-      @yard.weeds.has(weed) or not @yard.ground.is_on_map(weed)
+      @yard.weeds.has(weed)
+        or (not @yard.ground.is_on_map(weed)
+          and every kept in @yard.weeds { not kept.touches(weed) })
+    }
+  }
+
+  claim if succeeds {
+    every at, weed in @yard.weeds {
+      @yard.ground.is_on_map(weed) or any earlier in 0..at { @yard.weeds[earlier].touches(weed) }
     }
   }
 
@@ -71,6 +88,8 @@ pub fn Game.undo(edit self) {
   claim if (old @past).last() is some(turn) {
     identical(@yard, turn.before) and identical(@past, (old @past)[..old @past.size - 1])
   }
+
+  claim if (old @past).is_empty() { identical(self, old self) }
 
   if @past.pop() is some(turn) { @yard = turn.before }
 }

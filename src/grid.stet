@@ -10,7 +10,16 @@ pub table Direction | dx: Int | dy: Int | on_screen: Str {
 // The map's top left cell is (0, 0). A cell may lie beyond the map's edge.
 pub data Cell { x: Int, y: Int }
 
-pub fn Cell.next(self, toward: Direction) -> Cell { Cell { x: @x + toward.dx, y: @y + toward.dy } }
+pub fn Cell.next(self, toward: Direction) -> Cell {
+  claim match toward {
+    :north => result.x == @x and result.y == @y - 1
+    :east => result.x == @x + 1 and result.y == @y
+    :south => result.x == @x and result.y == @y + 1
+    :west => result.x == @x - 1 and result.y == @y
+  }
+
+  Cell { x: @x + toward.dx, y: @y + toward.dy }
+}
 
 // Cells touch along a side, and not at a corner.
 pub fn Cell.touches(self, other: Cell) -> Bool {

@@ -18,14 +18,25 @@ pub table Tile | symbol: Char | is_solid: Bool {
 // `tiles` has an entry for each cell of the map, and for no other.
 pub data Ground { tiles: Map<Cell, Tile>, keeper: Cell }
 
-pub fn Ground.is_on_map(self, cell: Cell) -> Bool { @tiles.has(cell) }
+pub fn Ground.is_on_map(self, cell: Cell) -> Bool {
+  claim result == (@tiles.get(cell) is not none)
+
+  @tiles.has(cell)
+}
 
 // Nothing beyond the map's edge is in the way.
 pub fn Ground.is_solid(self, cell: Cell) -> Bool {
+  claim result == not (@tiles.get(cell) is none | some(:sand | :doorway | :open_gate))
+
   @tiles.get(cell) is some(tile) and tile.is_solid
 }
 
-pub fn Ground.stops_weeds(self, cell: Cell) -> Bool { cell == @keeper or @is_solid(cell) }
+pub fn Ground.stops_weeds(self, cell: Cell) -> Bool {
+  claim (not result)
+    == (cell != @keeper and @tiles.get(cell) is none | some(:sand | :doorway | :open_gate))
+
+  cell == @keeper or @is_solid(cell)
+}
 
 // Reads a drawing of a map, and returns it with its weeds. Besides the tiles' symbols, K is the
 // keeper, o is a weed on sand, and O is a weed in the doorway. Drawings are part of the program, so

@@ -116,5 +116,10 @@ pub fn remaining(ground: Ground, weeds: [Cell]) -> List<Cell> {
     }
   }
 
+  // Each weed that's kept is on the map, or hooked to one that's earlier in the list.
+  claim every at, weed in result {
+    ground.is_on_map(weed) or any earlier in 0..at { result[earlier].touches(weed) }
+  }
+
   grid.spread(weeds, weed => ground.is_on_map(weed), (a, b) => a.touches(b))
 }

@@ -32,6 +32,8 @@ pub fn Yard.new(ground: Ground, weeds: [Cell], panels_in_hand: Size) -> Yard {
 
   require weeds.all(weed => not ground.stops_weeds(weed))
   require ground.is_on_map(ground.keeper), not ground.is_solid(ground.keeper)
+  claim identical(result.ground, ground) and result.weeds == weeds
+  claim result.panels_in_hand == panels_in_hand
 
   Yard { ground, weeds, panels_in_hand }
 }
@@ -160,6 +162,11 @@ pub fn Yard.blow(edit self, blowing: Wind) {
   claim every weed in wind.roll(@ground, old @weeds, blowing) {
     @weeds.has(weed)
       or (not @ground.is_on_map(weed) and every kept in @weeds { not kept.touches(weed) })
+  }
+
+  // A clump that's wholly over the edge is dropped, so a chain leads from each weed to the map.
+  claim every at, weed in @weeds {
+    @ground.is_on_map(weed) or any earlier in 0..at { @weeds[earlier].touches(weed) }
   }
 
   @weeds = wind.remaining(@ground, wind.roll(@ground, @weeds, blowing))
