@@ -32,7 +32,12 @@ pub fn Game.forecast(self) -> [Wind] {
 }
 
 // Returns none once there's no wind left.
-pub fn Game.preview(self) -> Preview? { preview.of(@yard, try @forecast().first()) }
+pub fn Game.preview(self) -> Preview? {
+  claim (result is none) == @forecast().is_empty()
+  claim if result is some(shown) { shown == preview.of(@yard, @forecast()[0]) }
+
+  preview.of(@yard, try @forecast().first())
+}
 
 // Returns none until the mail arrives.
 pub fn Game.outcome(self) -> Outcome? {
@@ -77,9 +82,19 @@ pub fn Game.play(edit self, move: Move) {
     }
   }
 
+  // Two weeds that touch are parted only by a gust, or by a post that the preview picked out
+  // before the keeper moved.
+  claim if succeeds
+      and preview.of(old @yard, (old self).forecast()[0]) returns shown
+      and shown.cutting_posts(old @yard) returns lit
+      and wind.roll(@yard.ground, old @yard.weeds, shown.wind) returns rolled {
+    shown.wind.is_gust or preview.is_cut_only_at(lit, old @yard.weeds, rolled, shown.wind.toward)
+  }
+
   before = @yard
   @yard.act(move)
   @yard.blow(@winds[@past.size])
+  proof preview.every_break_is_shown(before, @yard.ground, @winds[@past.size])
   @past.push(Turn { before, move })
 }
 

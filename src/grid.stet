@@ -21,6 +21,20 @@ pub fn Cell.next(self, toward: Direction) -> Cell {
   Cell { x: @x + toward.dx, y: @y + toward.dy }
 }
 
+// How far a cell lies toward one direction, and which of the lines that run that way it's on.
+pub spec fn Cell.progress(self, toward: Direction) -> Int {
+  match toward {
+    :north => -@y
+    :east => @x
+    :south => @y
+    :west => -@x
+  }
+}
+
+pub spec fn Cell.lane(self, toward: Direction) -> Int {
+  if toward is :north | :south { @x } else { @y }
+}
+
 // Cells touch along a side, and not at a corner.
 pub fn Cell.touches(self, other: Cell) -> Bool {
   claim result == ((@x - other.x).abs() + (@y - other.y).abs() == 1)

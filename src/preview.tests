@@ -16,3 +16,9 @@ test "a post that stops a whole clump isn't shown cutting" {
   yard = yard_of("oo! ..K")
   expect of(yard, breeze).cutting_posts(yard).is_empty()
 }
+
+test "every post that cuts is shown, once, whether they cut one clump or two" {
+  yard = yard_of(each("oo!. oo.. o!.K", "oo!. oo.. .... o!.. o..K"))
+  posts = yard.ground.tiles.keys().filter(cell => yard.ground.tiles[cell] == :post)
+  expect posts.size == 2 and of(yard, breeze).cutting_posts(yard) == posts
+}

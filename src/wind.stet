@@ -7,6 +7,18 @@ import ./ground { Ground }
 
 pub data Wind { toward: Direction, is_gust: Bool = false }
 
+// Whether `end` is straight downwind of `start`, and every cell before it on the way has a weed.
+pub spec fn runs_into(weeds: [Cell], start: Cell, toward: Direction, end: Cell) -> Bool {
+  start.lane(toward) == end.lane(toward)
+    and start.progress(toward) <= end.progress(toward)
+    and every cell: Cell {
+      if cell.lane(toward) == end.lane(toward)
+          and start.progress(toward) <= cell.progress(toward) < end.progress(toward) {
+        weeds.has(cell)
+      }
+    }
+}
+
 // Returns the weeds that are caught on a post: those in an unbroken line that ends at one. The
 // keeper can't change which they are, so the screen can show them before she moves.
 pub fn snagged(ground: Ground, weeds: [Cell], toward: Direction) -> List<Cell> {
@@ -122,4 +134,45 @@ pub fn remaining(ground: Ground, weeds: [Cell]) -> List<Cell> {
   }
 
   grid.spread(weeds, weed => ground.is_on_map(weed), (a, b) => a.touches(b))
+}
+
+// Follows a snagged weed's line to its end, which is a post.
+pub proof fn snagged_line_ends_at_post(
+  ground: Ground,
+  weeds: [Cell],
+  toward: Direction,
+  weed: Cell,
+  end: Cell,
+) {
+  require snagged(ground, weeds, toward) returns _, snagged(ground, weeds, toward).has(weed)
+  require every other in weeds { ground.tiles.get(other) != :post }
+  require runs_into(weeds, weed, toward, end), not weeds.has(end)
+  claim ground.tiles.get(end) == :post
+  decreases end.progress(toward) - weed.progress(toward)
+
+  if weed.next(toward) != end {
+    snagged_line_ends_at_post(ground, weeds, toward, weed.next(toward), end)
+  }
+}
+
+// Moving anything but a post doesn't free a snagged weed.
+pub proof fn stays_snagged(
+  before: Ground,
+  after: Ground,
+  weeds: [Cell],
+  toward: Direction,
+  weed: Cell,
+) {
+  require every cell: Cell {
+    (before.tiles.get(cell) == :post) == (after.tiles.get(cell) == :post)
+  }
+
+  require snagged(before, weeds, toward) returns _, snagged(before, weeds, toward).has(weed)
+  require snagged(after, weeds, toward) returns _
+  claim snagged(after, weeds, toward).has(weed)
+  decreases weeds.count(other => other.progress(toward) > weed.progress(toward))
+
+  if before.tiles.get(weed.next(toward)) != :post {
+    stays_snagged(before, after, weeds, toward, weed.next(toward))
+  }
 }
