@@ -1,5 +1,6 @@
 import ./drawing { yard_of }
 import ./ground { Tile }
+import ./screen
 
 fn picture(yard: Yard, size: (Int, Int), next: Wind? = none) -> List<Text> {
   var frame = Frame.new(size)
@@ -18,6 +19,11 @@ test "a yard is drawn with its sign, its weeds and its keeper" {
   ]
 }
 
+test "each tile has its own picture" {
+  expect picture(yard_of("K._=!PGg"), (32, 2))
+    == ["▄██▄    ░░░░╂╂╂╂▄▄▄▄╔╦╦╗┏><┓┏  ┓", "(••) ˙  ░░░░╂╂╂╂ ██ ╚╩╩╝┗><┛┗  ┛"]
+}
+
 test "the part of a clump that's over the edge is drawn in the margin" {
   var yard = yard_of("Koo")
   yard.blow(Wind { toward: :east })
@@ -27,6 +33,22 @@ test "the part of a clump that's over the edge is drawn in the margin" {
 test "the preview lights a post that cuts, and points where weeds will roll" {
   lines = picture(yard_of("o!. o.K"), (12, 4), Wind { toward: :east })
   expect lines[1].starts_with("⠹⣞⣵⠏!██!") and lines[2] == "⣰⢯⡻⣆ →→ ▄██▄"
+}
+
+test "two posts that cut are both lit, and one that only stops a weed isn't" {
+  lines = picture(yard_of("o!. o.K o!. ... o!."), (12, 10), Wind { toward: :east })
+  expect [1, 5, 9].map(row => lines[row].contains("!██!")) == [true, true, false]
+}
+
+test "any yard is drawn as it is, with an arrow wherever a weed is about to go" (
+  seed: u64,
+  winds: (Wind, Wind),
+) {
+  var yard = yard_of(drawing.random_line(seed, "......ooooooooO_!!!#Y=PGg"))
+
+  // The first wind leaves some weeds in gateways and over the edge.
+  yard.blow(winds.0)
+  screen.expect_yard(picture(yard, (28, 14), winds.1).join("\n"), yard, winds.1)
 }
 
 test "every picture fills one cell, and no two are alike without color" {

@@ -1,4 +1,5 @@
 // Drawings of small positions, for tests to start from and compare.
+import random
 import ./grid { Cell }
 import ./ground { Ground }
 import ./yard { Yard }
@@ -9,6 +10,19 @@ pub fn from_line(line: Str) -> (Ground, List<Cell>) { ground.read_drawing(line.r
 pub fn yard_of(line: Str, panels: Size = 0) -> Yard {
   (map, weeds) = from_line(line)
   Yard.new(map, weeds, panels)
+}
+
+// A map of five by five cells, with the keeper on one, and a symbol from `bag` on each other.
+pub fn random_line(seed: u64, bag: Str) -> Text {
+  symbols = bag.char_list()
+  var rng = random.new(seed), line = ""
+  keeper = rng.below(25)
+  for at in 0..25 {
+    line.push_char(if at == keeper { 'K' } else { symbols[rng.below(symbols.size)] })
+    if at % 5 == 4 and at < 24 { line.add(" ") }
+  }
+
+  line
 }
 
 pub fn to_line(ground: Ground, weeds: [Cell]) -> Text {

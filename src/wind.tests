@@ -1,4 +1,3 @@
-import random
 import ./drawing
 
 const breeze = Wind { toward: :east }
@@ -110,14 +109,7 @@ fn spots_of(line: Str, symbols: Str) -> List<Spot> {
 }
 
 test "the wind agrees with a model that moves whole clumps" (seed: u64, wind: Wind) {
-  bag = "........oooooooY!".char_list()
-  var rng = random.new(seed), line = ""
-  keeper = rng.below(25)
-  for at in 0..25 {
-    line.push_char(if at == keeper { 'K' } else { bag[rng.below(bag.size)] })
-    if at % 5 == 4 and at < 24 { line.add(" ") }
-  }
-
+  line = drawing.random_line(seed, "........oooooooY!")
   step = [(0, -1), (1, 0), (0, 1), (-1, 0)][Int(wind.toward)]
   rolled =
     model_roll(spots_of(line, "o"), spots_of(line, "KY!"), spots_of(line, "!"), step, wind.is_gust)
