@@ -2,7 +2,8 @@
 import random
 import ./app { LevelIndex }
 import ./grid { Cell, Direction }
-import ./wind
+import ./screen as reader
+import ./wind { Wind }
 import ./yard { Move }
 
 const up = "\x1b[A"
@@ -53,6 +54,48 @@ test "every level fits the screen, and can be won from the keyboard" {
 test "the forecast shows every wind to come, and loses one each turn" {
   expect screen_after(8, "").contains("Winds  ↑  ↑  ↑  →  →  ⇒! ↓  mail in 7 turns")
   expect screen_after(8, "      ").contains("Winds  ↓  mail in 1 turn")
+}
+
+fn winds_shown(screen: Str) -> List<Wind> {
+  (_, after_label) = screen.cut_text("Winds")
+  (arrows, _) = (after_label else "").cut_text("mail")
+  arrows.char_list().filter_map(reader.wind_of)
+}
+
+test "the next wind is the one that's highlighted" {
+  var app = App.new(), session = ui.Session.new((80, 24))
+  app.open(0)
+  session.send_keys("  ")
+  frame = session.render((edit provider) => with ui.View = edit provider { show(edit app) })
+  expect ui.highlighted_text(frame).trim() == "↑"
+}
+
+const every_move: List<Move> =
+  Direction.all.flat_map(way => [Move.step(way), :reach(way)].map(move => move)) + [Move.wait]
+
+test "every turn shows the yard as it is, and the winds that are still to blow" (seed: u64) {
+  var app = App.new(), session = ui.Session.new((80, 24)), rng = random.new(seed)
+  for index, level in levels.all {
+    app.open(index)
+    winds = level.start().winds
+    while app.game.outcome() is none {
+      screen = render_settled(edit session, edit app)
+      to_come = winds[app.game.past.size..]
+      expect winds_shown(screen) == to_come and screen.contains("mail in {to_come.size} turn")
+      reader.expect_yard(screen, app.game.yard, to_come[0])
+      if rng.below(8) == 0 { app.undo() } else { app.play(every_move[rng.below(every_move.size)]) }
+    }
+  }
+}
+
+test "the preview comes back, even if a turn is undone and played again as a roll ends" {
+  var app = App.new(), session = ui.Session.new((80, 24))
+  app.open(0)
+  session.send_keys(" ")
+  _ = render(edit session, edit app)
+  session.advance(each(roll_time / 2, roll_time))
+  session.send_keys("u ")
+  reader.expect_yard(render_settled(edit session, edit app), app.game.yard, Wind { toward: :south })
 }
 
 test "arrows, letters and capitals all step" {
@@ -113,21 +156,19 @@ test "whatever the keeper does, a clump breaks only after the screen showed a gu
   index: LevelIndex,
   seed: u64,
 ) {
-  moves =
-    Direction.all.flat_map(way => [Move.step(way), :reach(way)].map(move => move)) + [Move.wait]
   var app = App.new(), session = ui.Session.new((80, 24)), rng = random.new(seed)
   app.open(index)
   while app.game.outcome() is none {
     screen = render_settled(edit session, edit app)
     was_warned = "⇑⇒⇓⇐".char_list().any(gust => screen.contains("Winds  {gust}!"))
       or screen.contains(art.lit_post.bottom)
-    for move in moves {
+    for move in every_move {
       var game = copy app.game
       game.play(move) catch _ { continue }
       expect was_warned or not has_just_broken(game)
     }
 
-    app.play(moves[rng.below(moves.size)])
+    app.play(every_move[rng.below(every_move.size)])
   }
 }
 
