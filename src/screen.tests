@@ -61,15 +61,15 @@ fn sprites_for(yard: Yard, lit_posts: [Cell], cell: Cell) -> List<Sprite> {
   [art.tile_sprite(tile)]
 }
 
-// Checks each cell of the map, and of the ring around it: what's there, whether it's lit, and that
+// Checks each cell of the map, and of a margin around it: what's there, whether it's lit, and that
 // it has the next wind's arrows just if a weed will newly enter it.
-pub fn expect_yard(text: Str, yard: Yard, next: Wind) {
+pub fn expect_yard(text: Str, yard: Yard, next: Wind, margin: Size = 1) {
   screen = Screen.new(text, yard.ground.keeper)
   lit_posts = preview.of(yard, next).cutting_posts(yard)
   rolled = wind.roll(yard.ground, yard.weeds, next)
   corner = yard.ground.tiles.keys().last() else panic("a map has cells")
-  for y in -1..=corner.y + 1 {
-    for x in -1..=corner.x + 1 {
+  for y in -margin..=corner.y + margin {
+    for x in -margin..=corner.x + margin {
       cell = Cell { x, y }
       picture = screen.picture(cell)
       is_entered = rolled.has(cell) and not yard.weeds.has(cell)

@@ -136,8 +136,13 @@ fn forecast(game: Game) {
 
 // The legend gives way if the map would be left without a margin.
 fn board_and_legend(app: App) {
-  (map_columns, _) = board.size_of(app.game.yard.ground)
-  ui.with_size((columns, _rows) => ui.row(height: :fill, () => {
+  (map_columns, map_rows) = board.size_of(app.game.yard.ground)
+  ui.with_size((columns, rows) => ui.row(height: :fill, () => {
+    if columns < map_columns or rows < map_rows {
+      // It floats, because the lines above and below the map may have taken every row.
+      return ui.overlay(:center, () => ui.label("Make the window larger.", style: alarm))
+    }
+
     ui.canvas((edit frame) => draw_board(edit frame, app))
     if columns >= map_columns + 2 * art.cell_columns + legend.columns {
       ui.canvas(
@@ -149,11 +154,6 @@ fn board_and_legend(app: App) {
 }
 
 fn draw_board(edit frame: Frame, app: App) {
-  (columns, rows) = board.size_of(app.game.yard.ground)
-  if frame.columns < columns or frame.rows < rows {
-    return frame.put(0, 0, "Make the window larger.", alarm)
-  }
-
   game = app.game
   if app.is_mid_roll and game.past.last() is some(turn) {
     board.draw_mid_roll(

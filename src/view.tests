@@ -138,6 +138,27 @@ test "a window that's too small for the map says so" {
   expect render(edit session, edit app).contains("Make the window larger")
 }
 
+test "a window that just fits the map shows it" {
+  var app = App.new(), session = ui.Session.new(each((46, 24), (80, 20)))
+  app.open(levels.all.size - 1)
+  expect render(edit session, edit app).contains("POST OFFICE")
+}
+
+test "a window shows either the whole map and the whole forecast, or that it's too small" {
+  var app = App.new()
+  app.open(each(0, levels.all.size - 1))
+  for columns in 23..=80 {
+    for rows in 1..=24 {
+      var session = ui.Session.new((columns, rows))
+      screen = render(edit session, edit app)
+      if screen.contains("Make the window larger.") { continue }
+      expect (columns, rows, winds_shown(screen)) == (columns, rows, app.game.winds)
+      expect screen.contains("POST OFFICE")
+      reader.expect_yard(screen, app.game.yard, app.game.winds[0], margin: 0)
+    }
+  }
+}
+
 // Whether two weeds that touched have come apart in the last turn.
 fn has_just_broken(game: Game) -> Bool {
   turn = game.past.last() else return false
