@@ -1,4 +1,5 @@
 import ./app { LevelIndex }
+import ./grid { Direction }
 import ./levels
 
 test "following the hints wins from wherever the player has got to" (
@@ -23,6 +24,12 @@ test "following the hints wins from wherever the player has got to" (
   }
 
   expect game.outcome() == :delivered
+}
+
+test "a hint names the way as it is on the screen" {
+  ways: List<Direction> = [:north, :east, :south, :west]
+  expect ways.map(way => Hint.play(:step(way)).message())
+    == ["Hint: step up.", "Hint: step right.", "Hint: step down.", "Hint: step left."]
 }
 
 test "another walk to the same position is still on the route" {

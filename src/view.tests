@@ -7,7 +7,9 @@ import ./wind { Wind }
 import ./yard { Move }
 
 const up = "\x1b[A"
+const down = "\x1b[B"
 const right = "\x1b[C"
+const left = "\x1b[D"
 
 fn render(edit session: ui.Session, edit app: App) -> Text {
   session.render((edit provider) => with ui.View = edit provider { show(edit app) }).text()
@@ -31,6 +33,8 @@ fn after(index: LevelIndex, typed: Str) -> (App, Text) {
 fn screen_after(index: LevelIndex, typed: Str) -> Text { after(index, typed).1 }
 
 fn game_after(index: LevelIndex, typed: Str) -> Game { after(index, typed).0.game }
+
+fn status_line(screen: Str) -> Text { screen.lines()[22].trim() }
 
 fn keys_for(moves: [Move]) -> Text {
   letters = ["w", "d", "s", "a"]
@@ -101,6 +105,43 @@ test "the preview comes back, even if a turn is undone and played again as a rol
 test "arrows, letters and capitals all step" {
   expect game_after(1, each(up + right, "wd", "WD")).past.map(turn => turn.move)
     == [:step(:north), :step(:east)]
+}
+
+test "each arrow and letter steps its own way, and reaches that way after E" {
+  (keys, dx, dy) = each(
+    ([up, "w", "W"], 0, -1),
+    ([down, "s", "S"], 0, 1),
+    ([left, "a", "A"], -1, 0),
+    ([right, "d", "D"], 1, 0),
+  )
+  key = keys[each(0..3)]
+
+  // After this step, the keeper has a panel in hand and bare sand on every side.
+  start = game_after(5, "a").yard.ground.keeper
+  target = Cell { x: start.x + dx, y: start.y + dy }
+  expect game_after(5, "a{key}").yard.ground.keeper == target
+  expect game_after(5, "ae{key}").yard.ground.tiles[target] == :panel
+}
+
+test "Space and the full stop wait, and U, Z and Backspace undo" {
+  expect game_after(0, each(" ", ".")).past.map(turn => turn.move) == [:wait]
+  expect game_after(0, "d " + each("u", "z", "\x7f")) == game_after(0, "d")
+}
+
+test "R restarts the level that's open" { expect game_after(5, "ed r") == levels.all[5].start() }
+
+test "a key with no use, or with Ctrl, changes nothing" {
+  expect after(0, "d" + each("x", "\t", "\x04", "\x15")).0 == after(0, "d").0
+}
+
+test "Q quits from every page" {
+  var app = App.new(), session = ui.Session.new((80, 24))
+  session.send_keys(each("", " ", " e", " l"))
+  _ = render(edit session, edit app)
+  expect not session.has_quit()
+  session.send_keys("q")
+  _ = render(edit session, edit app)
+  expect session.has_quit()
 }
 
 test "a refused move says why, until the next key" {
@@ -228,9 +269,24 @@ test "leaving the list keeps the game as it was" {
   expect game_after(0, "dls\x1b ") == game_after(0, "d ")
 }
 
+test "the list highlights the level that Enter opens" {
+  var app = App.new(), session = ui.Session.new((80, 24))
+  app.open(3)
+  session.send_keys("l{down}{down}{up}{left}")
+  frame = session.render((edit provider) => with ui.View = edit provider { show(edit app) })
+  expect ui.highlighted_text(frame).trim() == "5  The Long Way Round"
+  session.send_keys("\r")
+  expect render(edit session, edit app).contains("5/12  The Long Way Round")
+}
+
 test "the list marks the levels that were won, and no others" {
   expect screen_after(0, " wd \rl").count("delivered") == 1
   expect screen_after(0, "    l").count("delivered") == 0
+  expect screen_after(1, "wd d  l")
+      .lines()
+      .filter(line => line.contains("delivered"))
+      .map(line => line.words().list().join(" "))
+    == ["2 Hooked delivered"]
 }
 
 test "H gives a hint, which costs no turn" {
@@ -239,6 +295,34 @@ test "H gives a hint, which costs no turn" {
   expect screen_after(5, "h").contains("Hint: press E, and then right.")
   expect screen_after(0, "    h").contains("Hint: undo 3 turns")
   expect screen_after(0, " wd h").contains("Delivered!")
+}
+
+// Returns the keys that a player would press on reading this hint.
+fn keys_for_hint(hint: Str) -> Text {
+  if hint == "Hint: wait." { return " " }
+  for (word, arrow) in [("up", up), ("down", down), ("left", left), ("right", right)] {
+    if hint == "Hint: step {word}." { return arrow }
+    if hint == "Hint: press E, and then {word}." { return "e{arrow}" }
+  }
+
+  ["Hint:", "undo", count, ..] = hint.words().list() else panic("this isn't a hint: {hint}")
+  "u".repeat(count.to_int() else panic("{count} isn't a number"))
+}
+
+test "doing what the hints say, with the arrow keys, wins every level" {
+  var app = App.new(), session = ui.Session.new((80, 24))
+  app.open(each(0..levels.all.size))
+  turns = app.game.winds.size
+
+  // The player starts afresh, or from a loss, which takes one more hint.
+  session.send_keys(" ".repeat(each(0, turns)))
+  for _ in 0..=turns {
+    session.send_keys("h")
+    line = status_line(render(edit session, edit app))
+    if line.starts_with("Hint") { session.send_keys(keys_for_hint(line)) }
+  }
+
+  expect status_line(render(edit session, edit app)).starts_with("Delivered!")
 }
 
 test "the keys fit on the last row" {
