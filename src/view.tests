@@ -2,6 +2,7 @@
 import random
 import ./app { LevelIndex }
 import ./grid { Cell, Direction }
+import ./preview
 import ./screen as reader
 import ./wind { Wind }
 import ./yard { Move }
@@ -238,6 +239,42 @@ test "the first post and the first gust are announced, and do break a clump" {
   expect screen_after(7, "").contains("The lit post") and has_just_broken(game_after(7, "dd"))
   expect screen_after(8, "aw w ").contains("A gust is next")
     and has_just_broken(game_after(8, "aw w  "))
+}
+
+test "the status line follows the doorway as it clears and fills again" {
+  expect status_line(screen_after(0, "")) == "Clear the doorway before the mail arrives."
+  expect status_line(screen_after(0, " "))
+    == "The doorway is clear. Keep it so until the mail comes."
+  expect status_line(screen_after(0, "    ")).starts_with("The doorway is buried")
+}
+
+// The first words that the status line should have, worked out from the position.
+fn expected_status(game: Game) -> Str {
+  yard = game.yard
+  is_buried = yard.weeds.any(weed => yard.ground.tiles.get(weed) == :doorway)
+  next = game.forecast().first()
+    else return if is_buried { "The doorway is buried" } else { "Delivered!" }
+  if next.is_gust { return "A gust is next!" }
+  if not preview.of(yard, next).cutting_posts(yard).is_empty() { return "The lit post will cut" }
+  if is_buried { "Clear the doorway" } else { "The doorway is clear" }
+}
+
+test "the status line is true on every turn, on the way to a win or a loss" {
+  index = each(0..levels.all.size)
+  solution = levels.all[index].winning_moves()
+  moves = if each(true, false) { solution } else { List.filled(solution.size, Move.wait) }
+  for turns in 0..=moves.size {
+    (app, screen) = after(index, keys_for(moves[..turns]))
+    expect app.game.past.size == turns
+    expect status_line(screen).starts_with(expected_status(app.game))
+  }
+}
+
+test "each refusal is put in its own words" {
+  expect status_line(screen_after(0, "s")) == "The keeper can't leave the yard."
+  expect status_line(screen_after(1, "d")) == "Something is in the way."
+  expect status_line(screen_after(0, "ed")) == "There's no gate there, and no panel in hand."
+  expect status_line(screen_after(11, "dew")) == "A panel only stands in bare sand."
 }
 
 test "the legend explains only what's in the level" {
