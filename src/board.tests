@@ -51,6 +51,34 @@ test "any yard is drawn as it is, with an arrow wherever a weed is about to go" 
   screen.expect_yard(picture(yard, (28, 14), winds.1).join("\n"), yard, winds.1)
 }
 
+// The style at the top left of each weed, in reading order.
+fn weed_styles(line: Str) -> List<Style> {
+  yard = yard_of(line)
+  var frame = Frame.new(size_of(yard.ground)), styles = List<Style>()
+  draw(edit frame, yard, preview.of(yard, Wind { toward: :east }))
+  for row in frame.runs() {
+    for run in row { styles.grow_by(run.text.count("⣰"), run.style) }
+  }
+
+  styles
+}
+
+test "a weed's background says whether it's loose, hooked or in the doorway" {
+  expect weed_styles("o.oO.OK").map(style => style.background)
+    == [art.sand, art.dust, art.mat, art.mat]
+}
+
+test "only the weeds that a post tears off are red" {
+  expect weed_styles("oo! o.K").map(style => style.color) == [art.chili, art.bark, art.bark]
+}
+
+test "a letter doesn't cover a keeper who stands in the doorway" {
+  var yard = yard_of("K__"), frame = Frame.new((12, 2))
+  yard.act(:step(:east))
+  draw_delivered(edit frame, yard)
+  expect frame.text().lines()[0] == `    ▄██▄|\/|`
+}
+
 test "every picture fills one cell, and no two are alike without color" {
   sprites = Tile.all.map(art.tile_sprite) + art.weeds + [art.keeper, art.lit_post, art.letter]
   expect sprites.all(

@@ -281,6 +281,20 @@ test "the legend explains only what's in the level" {
   expect screen_after(0, "").contains("Doorway")
   expect screen_after(11, "").contains(each("Gate", "Panel", "Post"))
   expect not screen_after(0, "").contains(each("Gate", "Panel", "Post"))
+  expect screen_after(each(5, 6), "").contains("Panel")
+}
+
+test "the legend has each name beside its own picture" {
+  expect screen_after(11, "").contains(
+    each("▄██▄ You", "⣰⢟⡽⣆ Tumbleweed", "░░░░ Doorway", "┏><┓ Gate", "╔╦╦╗ Panel", "▄▄▄▄ Post")
+  )
+}
+
+test "the legend gives way to the margin where weeds hang over the edge" {
+  columns = each(77, 78)
+  var app = App.new(), session = ui.Session.new((columns, 24))
+  app.open(11)
+  expect render(edit session, edit app).contains("stop weeds") == (columns == 78)
 }
 
 test "the screen says when the keeper is carrying a panel" {
@@ -377,6 +391,45 @@ test "a weed is drawn halfway, and then settles" {
   expect weed_row(render(edit session, edit app)) == start + 1
   session.advance(roll_time)
   expect weed_row(render(edit session, edit app)) == start + 2
+}
+
+// The row and the column of each weed's top left corner, in a window with no legend.
+fn weed_corners(screen: Str) -> List<(Int, Int)> {
+  var corners = List<(Int, Int)>()
+  for row, line in screen.lines() {
+    for column, symbol in line.char_list() {
+      if symbol == '⣰' { corners.push((row, column)) }
+    }
+  }
+
+  corners
+}
+
+// Returns how many rows and columns each weed has moved on the screen, partway through a turn.
+fn halfway_shifts(index: LevelIndex, earlier: Str, key: Str) -> List<(Int, Int)> {
+  var app = App.new(), session = ui.Session.new((60, 24))
+  app.open(index)
+  session.send_keys(earlier)
+  before = weed_corners(render_settled(edit session, edit app))
+  session.send_keys(key)
+  halfway = weed_corners(render(edit session, edit app))
+  List.filled_by(before.size, at => (halfway[at].0 - before[at].0, halfway[at].1 - before[at].1))
+}
+
+test "a weed on its way is drawn in the wind that has just blown" {
+  // The first wind blew south, and this one blows west. A cactus holds two of the weeds.
+  expect halfway_shifts(1, "w", "d") == [(0, 0), (0, 0), (0, -2), (0, -2)]
+}
+
+test "a weed isn't drawn rolling into a keeper who has just stepped in its way" {
+  expect halfway_shifts(0, " w", "d") == [(0, 0), (0, 0)]
+}
+
+test "undo shows the earlier position at once, and drops the last message" {
+  var app = App.new(), session = ui.Session.new((80, 24))
+  app.open(0)
+  session.send_keys("  hu")
+  expect render(edit session, edit app) == screen_after(0, " ")
 }
 
 test "letters land in the doorway after a win, and only then" {
