@@ -4,6 +4,12 @@ test "every level starts with its whole doorway buried" {
   expect not doorway.is_empty() and doorway.all(cell => yard.weeds.has(cell))
 }
 
+// A short row would be a hole in the map, which weeds vanish through.
+test "every level's map is a rectangle" {
+  rows = all[each(0..all.size)].drawing.lines()
+  expect rows.all(row => row.size == rows[0].size)
+}
+
 test "every level is won by its solution" {
   level = all[each(0..all.size)]
   var game = level.start()

@@ -164,6 +164,7 @@ test "E asks for a direction, and any other key calls it off" {
 test "after a loss nothing moves, Enter doesn't go on, and U and R go back" {
   expect screen_after(0, "    ").contains("the mail rides on")
   expect game_after(0, "    wea \r") == game_after(0, "    ")
+  expect screen_after(0, "    e") == screen_after(0, "    ")
   expect game_after(0, "    u") == game_after(0, "   ")
   expect game_after(0, "    r") == game_after(0, "")
 }
@@ -311,13 +312,13 @@ test "the program opens on the rules, and the key that leaves them isn't a move"
 }
 
 test "the list opens any level, and stops at its ends" {
-  expect game_after(0, "lss\r") == game_after(2, "")
+  expect game_after(0, "lss" + each("\r", " ")) == game_after(2, "")
   expect game_after(0, "l{up}\r") == game_after(0, "")
   expect game_after(10, "lsss\r") == game_after(11, "")
 }
 
 test "leaving the list keeps the game as it was" {
-  expect game_after(0, "dls\x1b ") == game_after(0, "d ")
+  expect game_after(0, "dls{each("\x1b", "l")} ") == game_after(0, "d ")
 }
 
 test "the list highlights the level that Enter opens" {
