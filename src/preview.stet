@@ -58,16 +58,7 @@ pub fn Preview.cutting_posts(self, yard: Yard) -> List<Cell> {
   }
 
   var posts = List<Cell>()
-  for at, weed in @tearing {
-    invariant every done in @tearing[..at] {
-      any post in posts { wind.runs_into(yard.weeds, done, @wind.toward, post) }
-    }
-
-    invariant every post in posts {
-      not yard.weeds.has(post)
-        and any done in @tearing { wind.runs_into(yard.weeds, done, @wind.toward, post) }
-    }
-
+  for weed in @tearing {
     var cell = weed
     while yard.weeds.has(cell) {
       invariant wind.runs_into(yard.weeds, weed, @wind.toward, cell)
@@ -116,10 +107,13 @@ pub proof fn every_break_is_shown(yard: Yard, ground: Ground, next: Wind) {
   if of(yard, next) returns shown and wind.roll(ground, yard.weeds, next) returns rolled {
     was = wind.snagged(yard.ground, yard.weeds, next.toward)
     now = wind.snagged(ground, yard.weeds, next.toward)
+
+    // Her move frees no snagged weed.
     prove every weed in was { now.has(weed) } by {
       wind.stays_snagged(yard.ground, ground, yard.weeds, next.toward, weed)
     }
 
+    // Nor does it snag another.
     prove every weed in now { was.has(weed) } by {
       wind.stays_snagged(ground, yard.ground, yard.weeds, next.toward, weed)
     }
@@ -133,7 +127,6 @@ pub proof fn every_break_is_shown(yard: Yard, ground: Ground, next: Wind) {
       }
     } by {
       prove (rolled[a] == weeds[a]) != (rolled[b] == weeds[b])
-      prove now.has(weeds[a]) != now.has(weeds[b])
       prove was.has(weeds[a]) != was.has(weeds[b])
     }
   }
