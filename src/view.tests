@@ -79,6 +79,7 @@ const every_move: List<Move> =
   Direction.all.flat_map(way => [Move.step(way), :reach(way)].map(move => move)) + [Move.wait]
 
 test "every turn shows the yard as it is, and the winds that are still to blow" (seed: u64) {
+  set_time_limit(120s)  // Each run plays all the levels.
   var app = App.new(), session = ui.Session.new((80, 24)), rng = random.new(seed)
   for index, level in levels.all {
     app.open(index)
