@@ -72,6 +72,16 @@ test "only the weeds that a post tears off are red" {
   expect weed_styles("oo! o.K").map(style => style.color) == [art.chili, art.bark, art.bark]
 }
 
+test "with 16 colors, a weed that a post tears off and a gust's arrows can still be seen" {
+  (line, next) =
+    each(("o!. o.K", Wind { toward: :east }), ("o.K", Wind { toward: :east, is_gust: true }))
+  yard = yard_of(line)
+  var frame = Frame.new(size_of(yard.ground))
+  draw(edit frame, yard, preview.of(yard, next))
+  seen = screen.visible_text(frame, :ansi16)
+  expect (seen.count("⣰"), seen.contains("⇒⇒")) == (yard.weeds.size, next.is_gust)
+}
+
 test "a letter doesn't cover a keeper who stands in the doorway" {
   var yard = yard_of("K__"), frame = Frame.new((12, 2))
   yard.act(:step(:east))

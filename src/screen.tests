@@ -1,4 +1,6 @@
 // Reads a drawn screen as the player would, to compare it with the position that it stands for.
+import colors { ColorSupport }
+import extra/tui { Frame }
 import ./art { Sprite }
 import ./grid { Cell }
 import ./preview
@@ -16,6 +18,20 @@ pub table wind_of(arrow: Char) -> Wind? {
   '⇓'  => Wind { toward: :south, is_gust: true }
   '⇐'  => Wind { toward: :west, is_gust: true }
   else => none
+}
+
+// Sends a frame to a terminal that has only these colors, and returns what can be read there. A
+// character that comes out in the color of its background is a blank.
+pub fn visible_text(frame: Frame, palette: ColorSupport) -> Text {
+  var display = tui.Display.new(tui.Modes { palette })
+  var terminal = tui.Pane.new(frame.columns, frame.rows, 0)
+  _ = terminal.push(display.draw(frame))
+  terminal.frame(0).runs().map(row => row.map(visible_part).join("")).join("\n")
+}
+
+fn visible_part(run: tui.Run) -> Text {
+  is_hidden = run.style.color == run.style.background and run.style.color != :usual
+  if is_hidden { " ".repeat(run.text.char_count()) } else { run.text }
 }
 
 // A screen's characters, and where the map's top left corner is among them.
