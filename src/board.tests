@@ -40,15 +40,33 @@ test "two posts that cut are both lit, and one that only stops a weed isn't" {
   expect [1, 5, 9].map(row => lines[row].contains("!██!")) == [true, true, false]
 }
 
+// The wind leaves some weeds in gateways and over the edge.
+fn random_yard(seed: u64, blown: Wind) -> Yard {
+  var yard = yard_of(drawing.random_line(seed, "......ooooooooO_!!!#Y=PGg"))
+  yard.blow(blown)
+  yard
+}
+
 test "any yard is drawn as it is, with an arrow wherever a weed is about to go" (
   seed: u64,
   winds: (Wind, Wind),
 ) {
-  var yard = yard_of(drawing.random_line(seed, "......ooooooooO_!!!#Y=PGg"))
-
-  // The first wind leaves some weeds in gateways and over the edge.
-  yard.blow(winds.0)
+  yard = random_yard(seed, winds.0)
   screen.expect_yard(picture(yard, (28, 14), winds.1).join("\n"), yard, winds.1)
+}
+
+test "all that's drawn of any yard can be seen, however few colors there are" (
+  seed: u64,
+  winds: (Wind, Wind),
+) {
+  yard = random_yard(seed, winds.0)
+  var frame = Frame.new((28, 14))
+  draw(edit frame, yard, preview.of(yard, winds.1))
+  screen.expect_legible(frame)
+  draw_mid_roll(edit frame, yard.ground, yard.weeds, winds.1)
+  screen.expect_legible(frame)
+  draw_delivered(edit frame, yard)
+  screen.expect_legible(frame)
 }
 
 // The style at the top left of each weed, in reading order.

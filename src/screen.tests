@@ -26,12 +26,19 @@ pub fn visible_text(frame: Frame, palette: ColorSupport) -> Text {
   var display = tui.Display.new(tui.Modes { palette })
   var terminal = tui.Pane.new(frame.columns, frame.rows, 0)
   _ = terminal.push(display.draw(frame))
-  terminal.frame(0).runs().map(row => row.map(visible_part).join("")).join("\n")
+  terminal.frame(0).runs().map(row => "{row.map(visible_part).join("").trim_end()}").join("\n")
 }
 
 fn visible_part(run: tui.Run) -> Text {
   is_hidden = run.style.color == run.style.background and run.style.color != :usual
   if is_hidden { " ".repeat(run.text.char_count()) } else { run.text }
+}
+
+// Checks that no terminal loses a character to its background.
+pub fn expect_legible(frame: Frame) {
+  for palette in [ColorSupport.ansi16, :ansi256] {
+    expect visible_text(frame, palette) == visible_text(frame, :no_color)
+  }
 }
 
 // A screen's characters, and where the map's top left corner is among them.

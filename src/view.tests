@@ -378,6 +378,15 @@ test "doing what the hints say, with the arrow keys, wins every level" {
   expect status_line(render(edit session, edit app)).starts_with("Delivered!")
 }
 
+test "all of each page can be seen, however few colors there are" {
+  var app = App.new(), session = ui.Session.new((80, 24))
+  app.open(levels.all.size - 1)
+  session.send_keys(each("", "?", "l", "e", "h", "        "))
+  reader.expect_legible(session.render((edit provider) => with ui.View = edit provider {
+    show(edit app)
+  }))
+}
+
 test "the keys fit on the last row" {
   expect screen_after(0, "").lines()[23].trim()
     == "←↑↓→ step  Space wait  E use  U undo  R retry  H hint  L list  ? rules  Q quit"
