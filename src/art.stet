@@ -7,10 +7,12 @@ import ./wind { Wind }
 pub const cell_columns = 4
 pub const cell_rows = 2
 
+// A terminal with 16 colors picks by hue, and takes an orange tan for the same red as chili. So
+// sand and dust lean toward yellow.
 pub const night: Color = :numbered(234)
 pub const cream: Color = :numbered(230)
-pub const sand: Color = :numbered(223)
-pub const dust: Color = :numbered(180)
+pub const sand: Color = :numbered(222)
+pub const dust: Color = :numbered(144)
 pub const wood: Color = :numbered(94)
 pub const bark: Color = :numbered(52)
 pub const adobe: Color = :numbered(173)
