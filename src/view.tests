@@ -237,6 +237,22 @@ test "whatever the keeper does, a clump breaks only after the screen showed a gu
   }
 }
 
+test "keys don't play a turn in a window that's too small for the map" {
+  var app = App.new(), session = ui.Session.new((40, 12))
+  app.open(7)
+  session.send_keys("dd")
+  expect render(edit session, edit app).contains("Make the window larger.")
+  expect app.game.past.is_empty()
+}
+
+test "a post that's about to cut is lit even while the last wind's weeds are rolling" {
+  var app = App.new(), session = ui.Session.new((80, 24))
+  app.open(7)
+  session.send_keys("d")
+  screen = render(edit session, edit app)
+  expect app.is_mid_roll and screen.contains(art.lit_post.bottom)
+}
+
 test "the first post and the first gust are announced, and do break a clump" {
   expect screen_after(7, "").contains("The lit post") and has_just_broken(game_after(7, "dd"))
   expect screen_after(8, "aw w ").contains("A gust is next")
