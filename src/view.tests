@@ -217,23 +217,53 @@ fn has_just_broken(game: Game) -> Bool {
   false
 }
 
-test "whatever the keeper does, a clump breaks only after the screen showed a gust or a lit post" (
+fn warns_of_a_break(screen: Str) -> Bool {
+  "⇑⇒⇓⇐".char_list().any(gust => screen.contains("Winds  {gust}!"))
+    or screen.contains(art.lit_post.bottom)
+}
+
+test "whatever the keeper does, and however soon, a clump breaks only at a shown gust or lit post" (
+  seed: u64,
+) {
+  set_time_limit(120s)  // Each run plays all the levels.
+  var app = App.new(), session = ui.Session.new((80, 24)), rng = random.new(seed)
+  for index in 0..levels.all.size {
+    app.open(index)
+    while app.game.outcome() is none {
+      // The next key may come while the weeds are rolling, or once they're at rest.
+      screens = [render(edit session, edit app), render_settled(edit session, edit app)]
+      was_warned = screens.all(screen => warns_of_a_break(screen))
+      for move in every_move {
+        var game = copy app.game
+        game.play(move) catch _ { continue }
+        expect was_warned or not has_just_broken(game)
+      }
+
+      app.play(every_move[rng.below(every_move.size)])
+    }
+  }
+}
+
+test "however the window is resized, a key changes the game only if the map was on the screen" (
   index: LevelIndex,
   seed: u64,
 ) {
+  typed = ["w", "a", "s", "d", " ", "e", "u", "r", "h", "?", "\r", "\x1b"]
   var app = App.new(), session = ui.Session.new((80, 24)), rng = random.new(seed)
   app.open(index)
-  while app.game.outcome() is none {
-    screen = render_settled(edit session, edit app)
-    was_warned = "⇑⇒⇓⇐".char_list().any(gust => screen.contains("Winds  {gust}!"))
-      or screen.contains(art.lit_post.bottom)
-    for move in every_move {
-      var game = copy app.game
-      game.play(move) catch _ { continue }
-      expect was_warned or not has_just_broken(game)
+  for _ in 0..40 {
+    if rng.below(3) == 0 { session.resize((30 + rng.below(51), 12 + rng.below(13))) }
+    is_map_shown = render(edit session, edit app).contains("POST OFFICE")
+    before = app.game
+    key = typed[rng.below(typed.size)]
+    is_a_wait = key == " " and app.mode is :playing and before.outcome() is none
+    session.send_keys(key, uses_alt: false)
+    _ = render(edit session, edit app)
+    if not is_map_shown {
+      expect app.game == before
+    } else if is_a_wait {
+      expect app.game.past.size == before.past.size + 1
     }
-
-    app.play(every_move[rng.below(every_move.size)])
   }
 }
 
