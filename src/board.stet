@@ -31,6 +31,13 @@ pub fn draw(edit frame: Frame, yard: Yard, preview: Preview?) {
   if preview is some(shown) { draw_preview(edit frame, origin, yard, shown) }
 }
 
+pub fn light_posts(edit frame: Frame, yard: Yard, preview: Preview) {
+  origin = origin_in(frame, yard.ground)
+  for post in preview.cutting_posts(yard) {
+    place(edit frame, origin, yard.ground, post, art.lit_post)
+  }
+}
+
 // Draws the weeds halfway to where the wind takes them, so that the eye can follow which ones roll.
 pub fn draw_mid_roll(edit frame: Frame, ground: Ground, weeds: [Cell], blowing: Wind) {
   origin = draw_ground(edit frame, ground)
@@ -78,10 +85,7 @@ fn draw_ground(edit frame: Frame, ground: Ground) -> Origin {
 // Lights the posts that cut and the weeds that they tear off, and puts arrows in each empty cell
 // that a weed is about to enter.
 fn draw_preview(edit frame: Frame, origin: Origin, yard: Yard, preview: Preview) {
-  for post in preview.cutting_posts(yard) {
-    place(edit frame, origin, yard.ground, post, art.lit_post)
-  }
-
+  light_posts(edit frame, yard, preview)
   for weed in preview.tearing {
     place(edit frame, origin, yard.ground, weed, Sprite {
       ..weed_sprite(yard.ground, yard.weeds, weed),

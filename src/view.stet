@@ -162,6 +162,9 @@ fn draw_board(edit frame: Frame, app: App) {
       turn.before.weeds,
       game.winds[game.past.size - 1],
     )
+
+    // The next key may come before the weeds are at rest.
+    if game.preview() is some(preview) { board.light_posts(edit frame, game.yard, preview) }
   } else if game.outcome() == :delivered {
     board.draw_delivered(edit frame, game.yard)
   } else {
