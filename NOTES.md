@@ -6,7 +6,6 @@ SPEC.md is a short brief. These are the readings that were chosen, for the owner
 - **When does a clear doorway count?** At the moment the mail arrives, after the last wind. A doorway that was clear earlier and has filled again loses, and so shelter matters.
 - **What is it to shelter and deflect?** The keeper, a shut gate and a panel each stop the weeds that blow against them, so that a later wind takes those along another line. Nothing casts a wind shadow, and no weed rolls sideways.
 - **What happens to a clump that is partly over the edge?** It stays whole, and can blow back. It's gone once all of it has crossed. Dropping it a weed at a time could split it with no gust or post.
-- **May the keeper move while the preview is out of sight?** Yes. Keys work in a window that's too small for the map, and in the 70 ms while weeds are drawn rolling, so rule 3's "shown" assumes a player who can see the map. Undo takes back such a move.
 
 ## Rules that must always hold
 1. No weed disappears except across the map's edge, and none appears from nowhere.
@@ -25,5 +24,6 @@ SPEC.md is a short brief. These are the readings that were chosen, for the owner
 - A post cuts only what the wind drives straight into it. Walls, fences and cacti never cut.
 - Hints know one solution for each level. Off that route they say how far to undo, even if another win is still possible.
 - The list of levels marks those won since the program started.
-- In a window too small for the map, a message takes its place, over the other lines if it must. The legend is dropped first.
+- In a window too small for the map, a message takes its place, over the other lines if it must, and only L, `?` and Q work. The legend is dropped first.
+- Keys work while the weeds are drawn rolling, when the forecast and the lit posts are already those of the next wind. Keys that arrive together are all played, though the screen isn't drawn between them.
 - The part of a clump that's over the edge is drawn only as far as the window has room, which is at least one cell at 80 by 24.

@@ -14,17 +14,23 @@ table direction_of(key: Key) -> Direction? {
 
 // Takes every key but those with Ctrl or Alt, which leaves Ctrl-C, Ctrl-L and Ctrl-Z to the
 // library.
-pub fn listen(edit app: App) {
+pub fn listen(edit app: App, is_map_shown: Bool) {
   ui.intercept_keys(event => {
     :key(key, :plain) = event else return false
-    press(edit app, if key is :char(letter) { :char(letter.lower_ascii()) } else { key })
+    press(edit app, lowercase(key), is_map_shown)
     true
   })
 }
 
-fn press(edit app: App, key: Key) {
+fn lowercase(key: Key) -> Key {
+  if key is :char(letter) { :char(letter.lower_ascii()) } else { key }
+}
+
+fn press(edit app: App, key: Key, is_map_shown: Bool) {
   if key == :char('q') { return ui.quit() }
   match app.mode {
+    // The game waits while the player can't see it, but they can still leave for another page.
+    :playing | :reaching if not is_map_shown and key is not :char('l' | '?') => {}
     :playing => press_in_play(edit app, key)
     :reading_rules => app.switch_to(:playing)
     :choosing(index) => press_in_list(edit app, key, index)

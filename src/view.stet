@@ -42,13 +42,15 @@ const rules: List<(Text, Text)> = [
 
 // This runs again after every key or timer, so it changes the state only inside a handler.
 pub fn show(edit app: App) {
-  keys.listen(edit app)
   if app.is_mid_roll and ui.after("roll {app.game.past.size}", roll_time) { app.settle() }
+  var is_map_shown = false
   ui.column(height: :fill, padding: (1, 0), style: plain, () => match app.mode {
-    :playing | :reaching => play_page(app)
+    :playing | :reaching => is_map_shown = play_page(app)
     :reading_rules => rules_page()
     :choosing(index) => levels_page(app, index)
   })
+
+  keys.listen(edit app, is_map_shown)
 }
 
 fn rules_page() {
@@ -86,10 +88,11 @@ fn levels_page(app: App, selected: LevelIndex) {
   key_line([("↑↓", "choose"), ("Enter", "play"), ("Esc", "back"), ("Q", "quit")])
 }
 
-fn play_page(app: App) {
+// Returns whether there was room for the map.
+fn play_page(app: App) -> Bool {
   title(app)
   forecast(app.game)
-  board_and_legend(app)
+  is_map_shown = board_and_legend(app)
   ui.column(height: :fixed(2), () => ui.text(app.level().lesson, style: muted))
   (message, style) = status(app)
   ui.label(message, style: style)
@@ -104,6 +107,8 @@ fn play_page(app: App) {
     ("?", "rules"),
     ("Q", "quit"),
   ])
+
+  is_map_shown
 }
 
 fn title(app: App) {
@@ -134,11 +139,13 @@ fn forecast(game: Game) {
   ui.styled_text(runs)
 }
 
-// The legend gives way if the map would be left without a margin.
-fn board_and_legend(app: App) {
+// Returns whether the map fits. The legend gives way if the map would be left without a margin.
+fn board_and_legend(app: App) -> Bool {
   (map_columns, map_rows) = board.size_of(app.game.yard.ground)
+  var fits = false
   ui.with_size((columns, rows) => ui.row(height: :fill, () => {
-    if columns < map_columns or rows < map_rows {
+    fits = columns >= map_columns and rows >= map_rows
+    if not fits {
       // It floats, because the lines above and below the map may have taken every row.
       return ui.overlay(:center, () => ui.label("Make the window larger.", style: alarm))
     }
@@ -151,6 +158,8 @@ fn board_and_legend(app: App) {
       )
     }
   }))
+
+  fits
 }
 
 fn draw_board(edit frame: Frame, app: App) {

@@ -1,6 +1,6 @@
 // A Session runs the view with no terminal.
 import random
-import ./app { LevelIndex }
+import ./app { LevelIndex, Mode }
 import ./grid { Cell, Direction }
 import ./preview
 import ./screen as reader
@@ -273,6 +273,24 @@ test "keys don't play a turn in a window that's too small for the map" {
   session.send_keys("dd")
   expect render(edit session, edit app).contains("Make the window larger.")
   expect app.game.past.is_empty()
+}
+
+test "a window that's too small for the map still leads to the list and the rules, and quits" {
+  var app = App.new(), session = ui.Session.new((40, 12))
+  app.open(7)
+  (key, mode) = each(("l", Mode.choosing(7)), ("?", :reading_rules), ("q", :playing))
+  session.send_keys(key)
+  _ = render(edit session, edit app)
+  expect app.mode == mode and session.has_quit() == (key == "q")
+}
+
+test "a key that's typed ahead is played just if the level that it's for fits the window" {
+  (next_level, turns) = each(("w", 1), ("s", 0))  // Level 8 fits, and level 10 doesn't.
+  var app = App.new(), session = ui.Session.new((80, 18))
+  app.open(8)
+  session.send_keys("l{next_level}\r ")
+  _ = render(edit session, edit app)
+  expect app.level_index != 8 and app.game.past.size == turns
 }
 
 test "a post that's about to cut is lit even while the last wind's weeds are rolling" {
