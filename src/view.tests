@@ -130,6 +130,10 @@ test "Space and the full stop wait, and U, Z and Backspace undo" {
   expect game_after(0, "d " + each("u", "z", "\x7f")) == game_after(0, "d")
 }
 
+test "Backspace undoes on a terminal that sends it as Ctrl-H" {
+  expect game_after(0, "d \x08") == game_after(0, "d")
+}
+
 test "R restarts the level that's open" { expect game_after(5, "ed r") == levels.all[5].start() }
 
 test "a key with no use, or with Ctrl, changes nothing" {
