@@ -134,6 +134,13 @@ test "Backspace undoes on a terminal that sends it as Ctrl-H" {
   expect game_after(0, "d \x08") == game_after(0, "d")
 }
 
+test "a key does the same on every page, in whichever form the terminal sends it" {
+  (usual, other) =
+    each((up, "\x1bOA"), (down, "\x1bOB"), (right, "\x1bOC"), (left, "\x1bOD"), ("\x7f", "\x08"))
+  page = each("", "e", "l", "?")
+  expect after(5, "a{page}{other}") == after(5, "a{page}{usual}")
+}
+
 test "R restarts the level that's open" { expect game_after(5, "ed r") == levels.all[5].start() }
 
 test "a key with no use, or with Ctrl, changes nothing" {
