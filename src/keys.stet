@@ -1,6 +1,6 @@
 // What each key does.
 import extra/term_ui as ui
-import extra/tui { Key }
+import extra/tui { Event, Key }
 import ./app { App, LevelIndex }
 import ./grid { Direction }
 
@@ -12,18 +12,22 @@ table direction_of(key: Key) -> Direction? {
   else                 => none
 }
 
-// Takes every key but those with Ctrl or Alt, which leaves Ctrl-C, Ctrl-L and Ctrl-Z to the
-// library.
-pub fn listen(edit app: App, is_map_shown: Bool) {
-  ui.intercept_keys(event => {
-    :key(key, :plain) = event else return false
-    press(edit app, lowercase(key), is_map_shown)
-    true
-  })
+// Returns none for a key with a modifier, which leaves Ctrl-C, Ctrl-L and Ctrl-Z to the library.
+fn key_of(event: Event) -> Key? {
+  match event {
+    :key(:char(letter), :plain) => :char(letter.lower_ascii())
+    :key(key, :plain) => key
+    :key(:char('h'), :ctrl) => :backspace  // as some terminals send it
+    else => none
+  }
 }
 
-fn lowercase(key: Key) -> Key {
-  if key is :char(letter) { :char(letter.lower_ascii()) } else { key }
+pub fn listen(edit app: App, is_map_shown: Bool) {
+  ui.intercept_keys(event => {
+    key = key_of(event) else return false
+    press(edit app, key, is_map_shown)
+    true
+  })
 }
 
 fn press(edit app: App, key: Key, is_map_shown: Bool) {
