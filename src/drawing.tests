@@ -1,8 +1,11 @@
-// Drawings of small positions, for tests to start from and compare.
+// Drawings of small positions, for tests to start from and compare, and the moves to try on them.
 import random
-import ./grid { Cell }
+import ./grid { Cell, Direction }
 import ./ground { Ground }
-import ./yard { Yard }
+import ./yard { Move, Yard }
+
+pub const every_move: List<Move> =
+  Direction.all.flat_map(way => [Move.step(way), :reach(way)].map(move => move)) + [Move.wait]
 
 // Rows are separated by spaces, so that a small map fits on a line.
 pub fn from_line(line: Str) -> (Ground, List<Cell>) { ground.read_drawing(line.replace(" ", "\n")) }

@@ -1,7 +1,8 @@
 // A Session runs the view with no terminal.
 import random
 import ./app { LevelIndex, Mode }
-import ./grid { Cell, Direction }
+import ./drawing { every_move }
+import ./grid { Cell }
 import ./preview
 import ./screen as reader
 import ./wind { Wind }
@@ -74,9 +75,6 @@ test "the next wind is the one that's highlighted" {
   frame = session.render((edit provider) => with ui.View = edit provider { show(edit app) })
   expect ui.highlighted_text(frame).trim() == "↑"
 }
-
-const every_move: List<Move> =
-  Direction.all.flat_map(way => [Move.step(way), :reach(way)].map(move => move)) + [Move.wait]
 
 test "every turn shows the yard as it is, and the winds that are still to blow" (seed: u64) {
   set_time_limit(120s)  // Each run plays all the levels.
