@@ -3,9 +3,10 @@
 ## Open questions
 SPEC.md is a short brief. These are the readings that were chosen, for the owner to confirm.
 
-- **When does a clear doorway count?** At the moment the mail arrives, after the last wind. A doorway that was clear earlier and has filled again loses, and so shelter matters.
+- **When does a clear doorway count?** At the moment the mail arrives, after the last wind. A doorway that was clear earlier and has filled again loses, and so shelter matters. If the first clear moment counted, levels 1 and 2 would be won by standing still.
 - **What is it to shelter and deflect?** The keeper, a shut gate and a panel each stop the weeds that blow against them, so that a later wind takes those along another line. Nothing casts a wind shadow, and no weed rolls sideways.
 - **What happens to a clump that is partly over the edge?** It stays whole, and can blow back. It's gone once all of it has crossed. Dropping it a weed at a time could split it with no gust or post.
+- **Should a window under 80 by 24 be refused?** A level is played in any window that fits its map. With no room around the map, weeds and arrows beyond the edge aren't drawn, which changes no move in these twelve levels. The rules are cut short below 80 by 23, and the list of levels below 17 rows. Refusing would also shut out 80 by 23, which is what tmux leaves of 80 by 24.
 
 ## Rules that must always hold
 1. No weed disappears except across the map's edge, and none appears from nowhere.
@@ -26,4 +27,5 @@ SPEC.md is a short brief. These are the readings that were chosen, for the owner
 - The list of levels marks those won since the program started.
 - In a window too small for the map, a message takes its place, over the other lines if it must, and only L, `?` and Q work. The legend is dropped first.
 - Keys work while the weeds are drawn rolling, when the forecast and the lit posts are already those of the next wind. Keys that arrive together are all played, though the screen isn't drawn between them.
-- The part of a clump that's over the edge is drawn only as far as the window has room, which is at least one cell at 80 by 24.
+- The part of a clump that's over the edge is drawn only as far as the window has room, which is at least one cell at 80 by 24. No level may take a weed further than that.
+- Ctrl-H counts as Backspace, since some terminals send it for that key.

@@ -5,7 +5,7 @@ A puzzle for the terminal, in twelve levels. The only door of a desert post offi
     stet build
     tmp/main
 
-It's made for a UTF-8 terminal of 80 by 24 or more, and respects NO_COLOR. It saves nothing, and every level is open from the start.
+It's made for a UTF-8 terminal of 80 by 24 or more. It looks best with 256 colors, works with 16, and respects NO_COLOR. It saves nothing, and every level is open from the start.
 
 ## Playing
 The top of the screen lists every wind that's left before the mail. Arrows on the sand show what will roll if you wait.
@@ -44,6 +44,9 @@ These hold for any map and any forecast, for each turn that finishes. They're ab
 ## What's only tested
 - That the screen shows the game. Tests read it back, and compare each cell's picture, the lit posts and the arrows with the position, on random maps and through random play of every level. They check the forecast and the status line on every turn too. The weeds' colors, the legend and the picture of a roll have only examples.
 - That a window from 23 by 1 to 80 by 24 shows either the whole map and forecast, or that it's too small. This is tried on the first and last levels.
+- That a key changes the game only while the map is on the screen, and that a gust or a lit post is showing before a clump breaks, even while weeds are rolling. These are tried by random play.
+- That no character is drawn in the color of its background, with 16 colors or 256. This is tried on random maps and on each page.
+- That no weed goes more than one cell beyond the edge, so that all are in sight at 80 by 24. This is tried in every position of every level.
 - That each key makes the right move, and that a refusal gives the right reason.
 - That a level's drawing and letters are read correctly, that every level can be won, that none is won by standing still, and that doing what the hints say wins.
 - That a turn finishes, and that the terminal is put back. A script plays all twelve levels through the built program.
