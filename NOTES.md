@@ -6,7 +6,7 @@ SPEC.md is a short brief. These are the readings that were chosen, for the owner
 - **When does a clear doorway count?** At the moment the mail arrives, after the last wind. A doorway that was clear earlier and has filled again loses, and so shelter matters. If the first clear moment counted, levels 1 and 2 would be won by standing still.
 - **What is it to shelter and deflect?** The keeper, a shut gate and a panel each stop the weeds that blow against them, so that a later wind takes those along another line. Nothing casts a wind shadow, and no weed rolls sideways.
 - **What happens to a clump that is partly over the edge?** It stays whole, and can blow back. It's gone once all of it has crossed. Dropping it a weed at a time could split it with no gust or post.
-- **Should a window under 80 by 24 be refused?** A level is played in any window that fits its map. With no room around the map, weeds and arrows beyond the edge aren't drawn, which changes no move in these twelve levels. The rules are cut short below 80 by 23, and the list of levels below 17 rows. Refusing would also shut out 80 by 23, which is what tmux leaves of 80 by 24.
+- **Should a window under 80 by 24 be refused?** A level is played in any window that fits its map. With no room around the map, weeds and arrows beyond the edge aren't drawn, though in these twelve levels such a weed never affects one on the map. The rules are cut short below 80 by 23, and the list of levels below 17 rows. Refusing would also shut out 80 by 23, which is what tmux leaves of 80 by 24.
 
 ## Rules that must always hold
 1. No weed disappears except across the map's edge, and none appears from nowhere.
