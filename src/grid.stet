@@ -7,6 +7,17 @@ pub table Direction | dx: Int | dy: Int | on_screen: Str {
   west              | -1      | 0       | "left"
 }
 
+pub fn Direction.opposite(self) -> Direction {
+  claim result.dx == -@dx and result.dy == -@dy
+
+  match self {
+    :north => :south
+    :east => :west
+    :south => :north
+    :west => :east
+  }
+}
+
 // The map's top left cell is (0, 0). A cell may lie beyond the map's edge.
 pub data Cell { x: Int, y: Int }
 
