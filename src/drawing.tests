@@ -1,7 +1,9 @@
 // Drawings of small positions, for tests to start from and compare, and the moves to try on them.
 import random
+import ./game { Game }
 import ./grid { Cell, Direction }
 import ./ground { Ground }
+import ./wind { Wind }
 import ./yard { Move, Yard }
 
 pub const every_move: List<Move> =
@@ -26,6 +28,30 @@ pub fn random_line(seed: u64, bag: Str) -> Text {
   }
 
   line
+}
+
+// A game of any size up to these, with a doorway, and weeds from sparse to nearly everywhere.
+pub fn random_game(edit rng: random.Rng, columns: Int, rows: Int, turns: Int) -> Game {
+  bags = ["........oooO_!#PGg", "......ooooooooO_!!YD=PGg", "..oooooooooooo!", ".......oY"]
+  symbols = bags[rng.below(bags.size)].char_list()
+  (width, height) = (2 + rng.below(columns - 1), 1 + rng.below(rows))
+  var cells: List<Char> = ['K', 'O']
+  while cells.size < width * height { cells.push(symbols[rng.below(symbols.size)]) }
+  rng.shuffle(edit cells)
+  var line = "", winds = List<Wind>()
+  for at, symbol in cells {
+    if at > 0 and at % width == 0 { line.add(" ") }
+    line.push_char(symbol)
+  }
+
+  // A wind often keeps its way, which takes clumps far over the edge.
+  var toward = Direction.all[rng.below(4)]
+  for _ in 0..=rng.below(turns) {
+    if rng.below(2) == 0 { toward = Direction.all[rng.below(4)] }
+    winds.push(Wind { toward, is_gust: rng.below(6) == 0 })
+  }
+
+  Game.new(yard_of(line, rng.below(4)), winds)
 }
 
 pub fn to_line(ground: Ground, weeds: [Cell]) -> Text {
