@@ -108,3 +108,14 @@ pub fn Game.undo(edit self) {
 
   if @past.pop() is some(turn) { @yard = turn.before }
 }
+
+// Whether these moves are all allowed, take the turns that are left, and deliver the mail.
+pub fn Game.is_won_by(self, moves: [Move]) -> Bool {
+  if moves.size != @forecast().size { return false }
+  var game = copy self
+  for move in moves {
+    game.play(move) catch _ { return false }
+  }
+
+  game.outcome() == :delivered
+}

@@ -37,3 +37,11 @@ test "undo goes back a turn at a time, even from the end, and stops at the start
   game.undo()
   expect game == there_and_back()
 }
+
+test "moves win only if each is allowed, they take every turn and the doorway ends up clear" {
+  game = there_and_back()
+  expect game.is_won_by([:wait, :step(:north)])
+  expect not game.is_won_by([:wait, :wait])
+  expect not game.is_won_by([:step(:north), :step(:north)])
+  expect not game.is_won_by([:wait]) and not game.is_won_by([:wait, :step(:north), :wait])
+}

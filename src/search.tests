@@ -1,0 +1,44 @@
+import random
+import ./drawing { every_move }
+import ./levels
+import ./model { Model }
+
+fn solution_of(game: Game, limit: Size = max_positions) -> List<Move>? {
+  var search = Search.new(game, limit)
+  search.solve(game)
+}
+
+test "the search finds the model's win, or none, on every turn of a random game" (seed: u64) {
+  set_time_limit(120s)
+  var rng = random.new(seed), game = drawing.random_game(edit rng, 4, 4, 5)
+  var model = Model {}, search = Search.new(game)
+  while game.outcome() is none {
+    game.play(every_move[rng.below(every_move.size)]) catch _ {}
+    expect solution_of(game) == model.best_win(game)
+  }
+
+  // One search can be used again for earlier turns.
+  while not game.past.is_empty() {
+    game.undo()
+    expect search.solve(game) == model.best_win(game)
+  }
+}
+
+// Expects the model's win if the search may visit all the positions, and a failure with one fewer.
+fn expect_as_modeled(game: Game) {
+  var model = Model {}
+  win = model.best_win(game)
+  expect solution_of(game, model.wins.size) == win
+  expect solution_of(game, model.wins.size - 1) fails TooLarge {}
+}
+
+test "a random game is too large just if it has more positions than the limit" (seed: u64) {
+  set_time_limit(120s)
+  var rng = random.new(seed)
+  expect_as_modeled(drawing.random_game(edit rng, 4, 4, 5))
+}
+
+test "each of the twelve has the model's win and the model's number of positions" {
+  set_time_limit(120s)
+  expect_as_modeled(levels.all[each(0..levels.all.size)].start())
+}
