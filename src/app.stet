@@ -2,10 +2,10 @@
 // keys or the screen.
 import ./game { Game }
 import ./grid { Direction }
-import ./hint
+import ./hint { Hint }
 import ./level { Level }
 import ./levels
-import ./yard { Move }
+import ./yard { Move, Refusal }
 
 pub type LevelIndex = Int where 0 <= it < levels.all.size
 
@@ -15,6 +15,8 @@ pub type Mode =
   | reading_rules
   | choosing(LevelIndex)
 
+pub type Notice = hint(Hint) | refusal(Refusal)
+
 pub type App {
   pub readonly level_index: LevelIndex,
   pub readonly game: Game,
@@ -22,7 +24,7 @@ pub type App {
   // The levels that have been won in this sitting.
   pub readonly delivered: Set<Int> = Set(),
   // Shown until the player next does something.
-  pub readonly notice: Text? = none,
+  pub readonly notice: Notice? = none,
   // True for a moment after each turn, while the weeds are drawn on their way.
   pub readonly is_mid_roll: Bool = false,
 }
@@ -56,7 +58,9 @@ pub fn App.undo(edit self) {
 }
 
 pub fn App.ask_for_hint(edit self) {
-  if @game.outcome() != :delivered { @notice = hint.of(@level(), @game).message() }
+  // A hint takes a search, so a key that's held down mustn't start one for each repeat.
+  if @notice is some(:hint(_)) { return }
+  if @game.outcome() != :delivered { @notice = :hint(hint.of(@game)) }
 }
 
 // Walking into a shut gate opens it, and walking into a panel picks it up.
@@ -70,7 +74,7 @@ pub fn App.play(edit self, move: Move) {
   @switch_to(:playing)
   if @game.outcome() is not none { return }
   @game.play(move) catch refusal {
-    @notice = "{refusal.message}"
+    @notice = :refusal(refusal)
     return
   }
 

@@ -1,31 +1,26 @@
-// Hints, from the one solution that each level comes with.
+// Hints, which are worked out from wherever the player has got to.
 import ./game { Game }
-import ./level { Level }
+import ./search { Search }
 import ./yard { Move }
 
-// The next move of the level's solution, or how to get back onto it. A player who has
-// left it may still win another way, which this doesn't know.
+// The first move of the easiest win that's left, or else the fewest turns to undo to have one.
 pub type Hint = play(Move) | undo(turns: Size)
 
-pub fn of(level: Level, game: Game) -> Hint {
+// The game has to be of a level that checks ok.
+pub fn of(game: Game) -> Hint {
   require game.outcome() != :delivered
 
-  // Positions are compared rather than moves, so another walk to the same place counts.
-  moves = level.winning_moves()
-  positions = game.past.map(turn => turn.before) + [game.yard]
-  var solution = level.start(), last_shared = 0
-  for at, position in positions {
-    if position == solution.yard { last_shared = at }
-    if at < game.past.size {
-      solution.play(moves[at]) catch e { panic("the solution is refused: {e}") }
+  var search = Search.new(game), earlier = copy game
+  for undone in 0..=game.past.size {
+    solution = search.solve(earlier) catch _ { panic("the level is too large to check") }
+    if solution is some(moves) {
+      return if undone == 0 { :play(moves[0]) } else { :undo(undone) }
     }
+
+    earlier.undo()
   }
 
-  if last_shared == game.past.size {
-    :play(moves[last_shared])
-  } else {
-    :undo(game.past.size - last_shared)
-  }
+  panic("the level can't be won")
 }
 
 pub fn Hint.message(self) -> Text {
@@ -33,6 +28,6 @@ pub fn Hint.message(self) -> Text {
     :play(:wait) => "Hint: wait."
     :play(:step(toward)) => "Hint: step {toward.on_screen}."
     :play(:reach(toward)) => "Hint: press E, and then {toward.on_screen}."
-    :undo(turns) => "Hint: undo {turns.with_noun("turn", "turns")} to get back on the one route that the hints know."
+    :undo(turns) => "Hint: this try can't be won. Undo {turns.with_noun("turn", "turns")}."
   }
 }

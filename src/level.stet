@@ -3,7 +3,7 @@ import ./game { Game }
 import ./grid { Direction }
 import ./ground
 import ./wind { Wind }
-import ./yard { Move, Yard }
+import ./yard { Yard }
 
 pub data Level {
   name: Text,
@@ -12,8 +12,6 @@ pub data Level {
   drawing: Text,
   // n, e, s or w for the way that each wind blows, as a capital for a gust.
   winds: Text,
-  // One way to win: a small letter to step, a capital to reach, and a dot to wait.
-  solution: Text,
   panels_in_hand: Size = 0,
 }
 
@@ -22,16 +20,6 @@ pub fn Level.start(self) -> Game {
   winds = @winds.char_list()
     .map(letter => Wind { toward: direction_of(letter), is_gust: letter is 'A'..='Z' })
   Game.new(Yard.new(map, weeds, @panels_in_hand), winds)
-}
-
-pub fn Level.winning_moves(self) -> List<Move> { @solution.char_list().map(move_of) }
-
-fn move_of(letter: Char) -> Move {
-  match letter {
-    '.' => :wait
-    'A'..='Z' => :reach(direction_of(letter))
-    else => :step(direction_of(letter))
-  }
 }
 
 fn direction_of(letter: Char) -> Direction {

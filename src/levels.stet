@@ -14,7 +14,6 @@ pub const all: List<Level> = [
       ...K...Y.
       """,
     winds: "ssnn",
-    solution: ".ne.",
   },
   Level {
     name: "Hooked",
@@ -29,7 +28,6 @@ pub const all: List<Level> = [
       ..........
       """,
     winds: "swwwnn",
-    solution: "ne.e..",
   },
   Level {
     name: "Bad Company",
@@ -44,7 +42,6 @@ pub const all: List<Level> = [
       ......o..
       """,
     winds: "nnneees",
-    solution: "ww....e",
   },
   Level {
     name: "The Corral",
@@ -58,7 +55,6 @@ pub const all: List<Level> = [
       Y.........
       """,
     winds: "nnneees",
-    solution: "wwwS..s",
   },
   Level {
     name: "The Long Way Round",
@@ -73,7 +69,6 @@ pub const all: List<Level> = [
       Y...Y.....
       """,
     winds: "sswswwwss",
-    solution: "WsswwwwN.",
   },
   Level {
     name: "A Second Pair of Hands",
@@ -88,7 +83,6 @@ pub const all: List<Level> = [
       .o..o.....
       """,
     winds: "nnnenww",
-    solution: "Ew.w.s.",
     panels_in_hand: 1,
   },
   Level {
@@ -103,7 +97,6 @@ pub const all: List<Level> = [
       ....Y.....
       """,
     winds: "nnneeessn",
-    solution: "EsWn..s..",
   },
   Level {
     name: "The Hitching Post",
@@ -118,7 +111,6 @@ pub const all: List<Level> = [
       ..........
       """,
     winds: "ssswwnn",
-    solution: "ee.w.w.",
   },
   Level {
     name: "Gust Front",
@@ -133,7 +125,6 @@ pub const all: List<Level> = [
       ...o.KoY.
       """,
     winds: "nnneeEs",
-    solution: "wn.n..s",
   },
   Level {
     name: "Anchor Chain",
@@ -148,7 +139,6 @@ pub const all: List<Level> = [
       .Y.o=..o...
       """,
     winds: "nnnwwweeenn",
-    solution: "Eeen.n.ee..",
   },
   Level {
     name: "Dust Devil",
@@ -162,7 +152,6 @@ pub const all: List<Level> = [
       o.o.......
       """,
     winds: "nneeEnnnww",
-    solution: "E..sww.n..",
     panels_in_hand: 1,
   },
   Level {
@@ -178,7 +167,6 @@ pub const all: List<Level> = [
       ..o....Y...
       """,
     winds: "nnnennwwWeee",
-    solution: "wNnneN.e....",
     panels_in_hand: 1,
   },
 ]

@@ -1,6 +1,7 @@
 import ./drawing
 import ./grid { Cell }
 import ./ground { Tile }
+import ./solutions
 import ./wind { Wind }
 import ./yard { Yard }
 
@@ -17,9 +18,9 @@ test "every level's map is a rectangle" {
 }
 
 test "every level is won by its solution" {
-  level = all[each(0..all.size)]
-  var game = level.start()
-  for move in level.winning_moves() { game.play(move) }
+  index = each(0..all.size)
+  var game = all[index].start()
+  for move in solutions.winning_moves(index) { game.play(move) }
   expect game.outcome() == :delivered
 }
 

@@ -182,7 +182,12 @@ fn draw_board(edit frame: Frame, app: App) {
 }
 
 fn status(app: App) -> (Text, Style) {
-  if app.notice is some(notice) { return (notice, bright) }
+  match app.notice {
+    some(:hint(hint)) => return (hint.message(), bright)
+    some(:refusal(refusal)) => return (refusal.message, bright)
+    none => {}
+  }
+
   if app.mode is :reaching {
     return ("Use which way? A direction swings a gate, or lifts or sets a panel.", bright)
   }

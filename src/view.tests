@@ -5,6 +5,7 @@ import ./drawing { every_move }
 import ./grid { Cell }
 import ./preview
 import ./screen as reader
+import ./solutions { winning_moves }
 import ./wind { Wind }
 import ./yard { Move }
 
@@ -54,7 +55,7 @@ test "every level fits the screen, and can be won from the keyboard" {
   level = levels.all[index]
   expect screen_after(index, "").contains("POST OFFICE")
   expect screen_after(index, "").words().list().join(" ").contains(level.lesson)
-  expect screen_after(index, keys_for(level.winning_moves())).contains("Delivered!")
+  expect screen_after(index, keys_for(winning_moves(index))).contains("Delivered!")
 }
 
 test "the forecast shows every wind to come, and loses one each turn" {
@@ -182,7 +183,7 @@ test "after a loss nothing moves, Enter doesn't go on, and U and R go back" {
 test "Enter goes on after a win, except from the last level" {
   expect game_after(0, " wd \r") == game_after(1, "")
   last = levels.all.size - 1
-  expect screen_after(last, keys_for(levels.all[last].winning_moves()) + "\r").contains("last stop")
+  expect screen_after(last, keys_for(winning_moves(last)) + "\r").contains("last stop")
 }
 
 test "a window that's too small for the map says so" {
@@ -336,7 +337,7 @@ fn expected_status(game: Game) -> Str {
 
 test "the status line is true on every turn, on the way to a win or a loss" {
   index = each(0..levels.all.size)
-  solution = levels.all[index].winning_moves()
+  solution = winning_moves(index)
   moves = if each(true, false) { solution } else { List.filled(solution.size, Move.wait) }
   for turns in 0..=moves.size {
     (app, screen) = after(index, keys_for(moves[..turns]))
@@ -418,9 +419,22 @@ test "the list marks the levels that were won, and no others" {
 test "H gives a hint, which costs no turn" {
   expect screen_after(0, " h").contains("Hint: step up.")
     and game_after(0, " h") == game_after(0, " ")
-  expect screen_after(5, "h").contains("Hint: press E, and then right.")
-  expect screen_after(0, "    h").contains("Hint: undo 3 turns")
+  expect screen_after(3, " aaa h").contains("Hint: press E, and then down.")
+  expect screen_after(0, "    h").contains("Hint: this try can't be won. Undo 3 turns.")
   expect screen_after(0, " wd h").contains("Delivered!")
+}
+
+test "a hint is for the position that the player is in" {
+  expect status_line(screen_after(0, "{up}h")) == "Hint: wait."
+  typed = "{up}hr   h"
+  expect status_line(screen_after(0, typed)) == "Hint: this try can't be won. Undo 2 turns."
+  expect status_line(screen_after(0, "{typed} h")) == "Hint: this try can't be won. Undo 3 turns."
+  expect status_line(screen_after(0, "{typed} huuh")) == "Hint: this try can't be won. Undo 1 turn."
+  expect status_line(screen_after(0, "{typed} huuuh")) == "Hint: step up."
+}
+
+test "a hint stays if H is pressed again, and takes the place of a refusal" {
+  expect status_line(screen_after(0, each("hh", "sh"))) == "Hint: wait."
 }
 
 // Returns the keys that a player would press on reading this hint.
@@ -431,7 +445,8 @@ fn keys_for_hint(hint: Str) -> Text {
     if hint == "Hint: press E, and then {word}." { return "e{arrow}" }
   }
 
-  ["Hint:", "undo", count, ..] = hint.words().list() else panic("this isn't a hint: {hint}")
+  turns = hint.strip_prefix("Hint: this try can't be won. Undo ") else panic("not a hint: {hint}")
+  (count, _) = turns.cut(' ')
   "u".repeat(count.to_int() else panic("{count} isn't a number"))
 }
 
