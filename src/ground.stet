@@ -39,14 +39,14 @@ pub fn Ground.stops_weeds(self, cell: Cell) -> Bool {
 }
 
 // Reads a drawing of a map, and returns it with its weeds. Besides the tiles' symbols, K is the
-// keeper, o is a weed on sand, and O is a weed in the doorway. Drawings are part of the program, so
-// a bad one is a bug.
+// keeper, o is a weed on sand, and O is a weed in the doorway. A drawing from a file has been
+// checked by now, so a bad one is a bug.
 pub fn read_drawing(drawing: Str) -> (Ground, List<Cell>) {
   var tiles = Map<Cell, Tile>(), weeds = List<Cell>(), keepers = List<Cell>()
   for y, line in drawing.lines() {
     for x, symbol in line.char_list() {
       cell = Cell { x, y }
-      tiles[cell] = tile_under(symbol)
+      tiles[cell] = tile_under(symbol) else panic("no tile is {symbol}")
       if symbol is 'o' | 'O' { weeds.push(cell) }
       if symbol == 'K' { keepers.push(cell) }
     }
@@ -56,10 +56,11 @@ pub fn read_drawing(drawing: Str) -> (Ground, List<Cell>) {
   (Ground { tiles, keeper }, weeds)
 }
 
-fn tile_under(symbol: Char) -> Tile {
+// Returns none if a drawing can't have this symbol.
+pub fn tile_under(symbol: Char) -> Tile? {
   match symbol {
     'o' | 'K' => :sand
     'O' => :doorway
-    else => Tile.all.first_where(tile => tile.symbol == symbol) else panic("no tile is {symbol}")
+    else => Tile.all.first_where(tile => tile.symbol == symbol)
   }
 }

@@ -1,4 +1,4 @@
-// A puzzle as it's written down. Levels are part of the program, so a bad one is a bug.
+// A puzzle as it's written down. route_file.stet refuses a bad one, so here that's a bug.
 import ./game { Game }
 import ./grid { Direction }
 import ./ground
