@@ -1,16 +1,25 @@
-// tumbleweed
+// tumbleweed [--check] [FILE]
 //
-// Plays Tumbleweed Delivery on the terminal until the player quits.
+// Plays Tumbleweed Delivery on the terminal until the player quits, or checks a route's levels.
 import cli
 import io
 import screen_io { ScreenIo }
 import terminal
 import extra/term_ui as ui
 import ./app { App }
+import ./level { Level }
+import ./levels
+import ./route_file
+import ./verdict
 import ./view
 
 // Tumbleweed Delivery: clear the post office's doorway before the mail arrives.
-data Options is cli.Cli {}
+data Options {
+  file: cli.File?,  // a route to use in place of the twelve levels
+  check: Bool,      // say whether each level is fit to be played, and don't play
+}
+
+Options is cli.Cli { file as "FILE" }
 
 // How long the program has to finish after a signal such as SIGTERM.
 const time_to_stop = 5s
@@ -30,8 +39,7 @@ fn run_on_screen(edit app: App) -> ui.Ending {
   ending
 }
 
-fn main() -> u8 {
-  _ = cli.read<Options>("tumbleweed") catch e { return cli.report(e) }
+fn play() -> u8 {
   var app = App.new()
   ending = run_on_screen(edit app) catch e {
     return io.report(1, "tumbleweed: can't use the terminal: {e}")
@@ -41,4 +49,35 @@ fn main() -> u8 {
     :quit => 0
     :interrupted => 130  // as a shell reports Ctrl-C
   }
+}
+
+fn check(listed: [Level]) -> u8 {
+  var code: u8 = 0
+  for index, level in listed {
+    found = verdict.of(level.start())
+    Console.print(found.line(index, level.name))
+    if found is not :ok(_) { code = 1 }
+  }
+
+  code
+}
+
+// Says what's wrong with the file, and returns none, if it doesn't hold a route.
+fn read_file(file: cli.File) -> List<Level>? {
+  route_file.read_levels(io.read(file.path())) catch e {
+    io.print_error(match e {
+      io.Error(error) => "{file.text()}: {error.reason}"
+      route_file.Fault { line: none, reason } => "{file.text()}: {reason}"
+      route_file.Fault { line: some(line), reason } => "{file.text()}:{line}: {reason}"
+    })
+
+    return none
+  }
+}
+
+fn main() -> u8 {
+  options = cli.read<Options>("tumbleweed") catch e { return cli.report(e) }
+  file = options.file else return if options.check { check(levels.all) } else { play() }
+  listed = read_file(file) else return 2
+  check(listed)
 }

@@ -1,11 +1,14 @@
 // These tests run the real main on a fake terminal. Time is simulated, so waiting takes no time.
 import sockets { FakeSignals }
-import system { FakeEnv, FakeLog, FakeStdin, FakeStdout }
-import unix { FakeTerminal }
+import system { FakeDisk, FakeEnv, FakeLog, FakeStdin, FakeStdout }
+import unix { FakeStderr, FakeTerminal }
+import ./samples { porch, porch_as }
 
 with Env = FakeEnv.new(),
+  Fs, Disk, FileInfo, FileControl = FakeDisk.new(),
   Log = FakeLog.new(),
   Signals = FakeSignals.new(),
+  Stderr = FakeStderr {},
   Stdin = FakeStdin { input: [], stays_open: true },
   Stdout, Console = FakeStdout.new(),
   Terminal = FakeTerminal.new()
@@ -35,4 +38,57 @@ test "the terminal is put back after SIGTERM" {
 test "it says so if there's no terminal" {
   Terminal.attached = false
   expect main() == 1 and Log.lines.any(line => line.contains("can't use the terminal"))
+}
+
+// Runs the program with porch.txt on the disk, and returns its exit code, output and errors.
+fn run(arguments: Str, contents: Str) -> (u8, Text, Text) {
+  Env.arguments = arguments.words().map(word => "{word}")
+  Fs.files["porch.txt"] = copy contents.bytes
+  (main(), Stdout.out.utf8_lossy(), Stderr.bytes.utf8_lossy())
+}
+
+test "Porch checks ok with no terminal, whichever way its lines end" {
+  Terminal.attached = false
+  expect run("--check porch.txt", porch.replace("\n", each("\n", "\r\n")))
+    == (0, "1. Porch: ok eee.\n", "")
+}
+
+const mixed = porch + porch_as("Calm", "s") + porch_as("Stuck", "n")
+
+test "a check gives each level's verdict, and fails unless all are ok" {
+  expect run("--check porch.txt", mixed)
+    == (1, "1. Porch: ok eee.\n2. Calm: won by standing still\n3. Stuck: can't be won\n", "")
+}
+
+test "a check fails even if the last level is ok" {
+  expect run("--check porch.txt", porch_as("Stuck", "n") + porch).0 == 1
+}
+
+test "with no file, the twelve are checked" {
+  (code, output, errors) = run("--check", "")
+  lines = output.lines()
+  expect (code, lines.size, errors) == (0, 12, "")
+  expect [lines[0], lines[3], lines[11]] == [
+    "1. Stand in the Way: ok .ne.",
+    "4. The Corral: ok .www.Ss",
+    "12. Special Delivery: ok w.NnneN.e...",
+  ]
+}
+
+test "a fault is reported with its file and line, whether it's checked or played" {
+  (contents, message) = each(
+    (porch.replace("\n.......", "\n......"), "porch.txt:8: the row isn't as long as the first\n"),
+    (
+      porch.replace("ssnn", "ssxn"),
+      "porch.txt:3: `winds:` takes 1 to 16 of n, e, s and w, with a capital for a gust\n",
+    ),
+    (porch.replace("K......", "......."), "porch.txt:1: the map has no keeper\n"),
+    ("", "porch.txt: the file is empty\n"),
+  )
+  expect run(each("--check porch.txt", "porch.txt"), contents) == (2, "", message)
+}
+
+test "a file that can't be read is reported" {
+  expect run(each("--check gone.txt", "gone.txt"), porch)
+    == (2, "", "gone.txt: no such file or folder\n")
 }

@@ -8,3 +8,9 @@ pub fn porch_as(name: Str, winds: Str) -> Text {
 }
 
 pub const porch: Text = porch_as("Porch", "ssnn")
+
+// Porch's map, widened to 12 cells and lengthened to 7 rows.
+pub fn prairie(panels: Size) -> Text {
+  rows = (porch_rows + ["", ""]).map(row => row.pad_end(12, '.'))
+  "level: Prairie\nwinds: ssssnnnnssssnnnn\npanels: {panels}\n{rows.join("\n")}\n"
+}
