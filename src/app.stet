@@ -4,21 +4,20 @@ import ./game { Game }
 import ./grid { Direction }
 import ./hint { Hint }
 import ./level { Level }
-import ./levels
+import ./route { Route }
 import ./yard { Move, Refusal }
-
-pub type LevelIndex = Int where 0 <= it < levels.all.size
 
 pub type Mode =
   | playing
   | reaching  // The next direction says which cell to use.
   | reading_rules
-  | choosing(LevelIndex)
+  | choosing(Size)
 
 pub type Notice = hint(Hint) | refusal(Refusal)
 
 pub type App {
-  pub readonly level_index: LevelIndex,
+  pub readonly route: Route,
+  pub readonly level_index: Size,
   pub readonly game: Game,
   pub readonly mode: Mode = :reading_rules,
   // The levels that have been won in this sitting.
@@ -29,9 +28,11 @@ pub type App {
   pub readonly is_mid_roll: Bool = false,
 }
 
-pub fn App.new() -> App { App { level_index: 0, game: levels.all[0].start() } }
+pub fn App.new(route: Route = Route.built_in()) -> App {
+  App { route, level_index: 0, game: route.levels[0].start() }
+}
 
-pub fn App.level(self) -> read Level { levels.all[@level_index] }
+pub fn App.level(self) -> read Level { @route.levels[@level_index] }
 
 pub fn App.switch_to(edit self, mode: Mode) {
   @mode = mode
@@ -41,7 +42,9 @@ pub fn App.switch_to(edit self, mode: Mode) {
 
 pub fn App.settle(edit self) { @is_mid_roll = false }
 
-pub fn App.open(edit self, index: LevelIndex) {
+pub fn App.open(edit self, index: Size) {
+  require @route.has(index)
+
   @level_index = index
   @game = @level().start()
   @switch_to(:playing)
@@ -49,7 +52,7 @@ pub fn App.open(edit self, index: LevelIndex) {
 
 // Opens the next level, if this one has been won and there is one.
 pub fn App.advance(edit self) {
-  if @game.outcome() == :delivered and LevelIndex.of(@level_index + 1) is some(next) { @open(next) }
+  if @game.outcome() == :delivered and @route.has(@level_index + 1) { @open(@level_index + 1) }
 }
 
 pub fn App.undo(edit self) {

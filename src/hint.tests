@@ -1,9 +1,9 @@
 import random
-import ./app { LevelIndex }
 import ./drawing { every_move }
 import ./grid { Direction }
 import ./levels
 import ./model { Model }
+import ./solutions { LevelIndex }
 
 test "following the hints wins from wherever the player has got to" (
   index: LevelIndex,

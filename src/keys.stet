@@ -1,7 +1,7 @@
 // What each key does.
 import extra/term_ui as ui
 import extra/tui { Event, Key }
-import ./app { App, LevelIndex }
+import ./app { App }
 import ./grid { Direction }
 
 table direction_of(key: Key) -> Direction? {
@@ -61,9 +61,9 @@ fn press_in_play(edit app: App, key: Key) {
   }
 }
 
-fn press_in_list(edit app: App, key: Key, index: LevelIndex) {
-  if direction_of(key) is some(toward) and LevelIndex.of(index + toward.dy) is some(next) {
-    return app.switch_to(:choosing(next))
+fn press_in_list(edit app: App, key: Key, index: Size) {
+  if direction_of(key) is some(toward) and app.route.has(index + toward.dy) {
+    return app.switch_to(:choosing(index + toward.dy))
   }
 
   match key {

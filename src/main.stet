@@ -9,6 +9,7 @@ import extra/term_ui as ui
 import ./app { App }
 import ./level { Level }
 import ./levels
+import ./route { Route }
 import ./route_file
 import ./verdict
 import ./view
@@ -39,8 +40,8 @@ fn run_on_screen(edit app: App) -> ui.Ending {
   ending
 }
 
-fn play() -> u8 {
-  var app = App.new()
+fn play(route: Route) -> u8 {
+  var app = App.new(route)
   ending = run_on_screen(edit app) catch e {
     return io.report(1, "tumbleweed: can't use the terminal: {e}")
   }
@@ -77,7 +78,12 @@ fn read_file(file: cli.File) -> List<Level>? {
 
 fn main() -> u8 {
   options = cli.read<Options>("tumbleweed") catch e { return cli.report(e) }
-  file = options.file else return if options.check { check(levels.all) } else { play() }
+  file = options.file
+    else return if options.check { check(levels.all) } else { play(Route.built_in()) }
   listed = read_file(file) else return 2
-  check(listed)
+  if options.check { return check(listed) }
+  play(Route.checked(listed) catch unfit {
+    io.print_error(unfit.lines.join("\n"))
+    return 1
+  })
 }

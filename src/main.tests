@@ -92,3 +92,16 @@ test "a file that can't be read is reported" {
   expect run(each("--check gone.txt", "gone.txt"), porch)
     == (2, "", "gone.txt: no such file or folder\n")
 }
+
+test "a file whose levels are all ok is played" {
+  run_as_written()
+  Stdin.after(1s, " ")
+  Stdin.after(2s, "q")
+  (code, output, errors) = run("porch.txt", porch)
+  expect (code, errors) == (0, "") and output.contains("Porch")
+}
+
+test "a file with a level that isn't ok gets just those levels' lines, and the screen is left alone" {
+  expect run("porch.txt", mixed)
+    == (1, "", "2. Calm: won by standing still\n3. Stuck: can't be won\n")
+}

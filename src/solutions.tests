@@ -1,5 +1,8 @@
 // One way to win each of the twelve, which was found by hand and owes nothing to the search.
+import ./levels
 import ./yard { Move }
+
+pub type LevelIndex = Int where 0 <= it < levels.all.size
 
 const by_hand: List<Text> = [
   ".ne.",
@@ -16,7 +19,7 @@ const by_hand: List<Text> = [
   "wNnneN.e....",
 ]
 
-pub fn winning_moves(index: Size) -> List<Move> { moves_of(by_hand[index]) }
+pub fn winning_moves(index: LevelIndex) -> List<Move> { moves_of(by_hand[index]) }
 
 // A small letter steps, a capital reaches, and a dot waits.
 pub fn moves_of(letters: Str) -> List<Move> { letters.char_list().map(move_of) }

@@ -1,13 +1,12 @@
 // What the screen shows.
 import extra/term_ui as ui
 import extra/tui { Frame, Run, Style }
-import ./app { App, LevelIndex }
+import ./app { App }
 import ./art { alarm, bright, good, muted, plain }
 import ./board
 import ./game { Game }
 import ./keys
 import ./legend
-import ./levels
 
 const roll_time = 70ms
 
@@ -71,11 +70,11 @@ fn rules_page() {
   key_line([("Any key", "play"), ("Q", "quit")])
 }
 
-fn levels_page(app: App, selected: LevelIndex) {
+fn levels_page(app: App, selected: Size) {
   ui.column(height: :fill, padding: (2, 1), () => {
     ui.label("THE MAIL ROUTE", style: bright)
     ui.label("")
-    for index, level in levels.all {
+    for index, level in app.route.levels {
       mark = if app.delivered.has(index) { "delivered" } else { "" }
       line = "{"{index + 1}".pad_start(3)}  {level.name.pad_end(26)}{mark.pad_end(10)}"
       ui.label(line, style: Style {
@@ -115,7 +114,7 @@ fn title(app: App) {
   panels = app.game.yard.panels_in_hand
   ui.styled_text([
     Run { text: "TUMBLEWEED DELIVERY", style: bright },
-    Run { text: "   {app.level_index + 1}/{levels.all.size}  ", style: muted },
+    Run { text: "   {app.level_index + 1}/{app.route.levels.size}  ", style: muted },
     Run { text: app.level().name, style: plain },
     Run {
       text: if panels > 0 { "   carrying {panels.with_noun("panel", "panels")}" } else { "" },
@@ -200,7 +199,7 @@ fn status(app: App) -> (Text, Style) {
   }
 
   match app.game.outcome() {
-    some(:delivered) if app.level_index == levels.all.size - 1 =>
+    some(:delivered) if app.level_index == app.route.levels.size - 1 =>
       ("Delivered! That was the last stop on the route.", good)
     some(:delivered) => ("Delivered! Press Enter for the next stop.", good)
     some(:buried) =>

@@ -1,11 +1,15 @@
 // A Session runs the view with no terminal.
 import random
-import ./app { LevelIndex, Mode }
+import ./app { Mode }
 import ./drawing { every_move }
 import ./grid { Cell }
+import ./levels
 import ./preview
+import ./route { Route }
+import ./route_file
+import ./samples { porch }
 import ./screen as reader
-import ./solutions { winning_moves }
+import ./solutions { LevelIndex, winning_moves }
 import ./wind { Wind }
 import ./yard { Move }
 
@@ -544,4 +548,32 @@ test "any keys can be typed in a window of any size" (choices: List<u8>, columns
     _ = render(edit session, edit app)
     expect app.game.winds == app.level().start().winds
   }
+}
+
+fn app_for(file: Str) -> App { App.new(Route.checked(route_file.read_levels(file))) }
+
+// Leaves the rules, types the keys, and returns the screen.
+fn file_screen_after(file: Str, typed: Str) -> Text {
+  var app = app_for(file), session = ui.Session.new((80, 24))
+  session.send_keys(" {typed}")
+  render_settled(edit session, edit app)
+}
+
+test "a file's level has its own count, name, lesson and hints, and can be the last stop" {
+  screen = file_screen_after(porch, "h")
+  expect screen.contains("1/1  Porch") and screen.contains("Keep it out.")
+  expect status_line(screen) == "Hint: step right."
+  expect status_line(file_screen_after(porch, "{right}{right}{right} {each("", "\r", "h")}"))
+    == "Delivered! That was the last stop on the route."
+}
+
+test "Enter and the list reach each of a file's levels, and no others" {
+  file = porch + samples.porch_as("Stoop", "ssnn")
+  expect status_line(file_screen_after(file, "ddd ")) == "Delivered! Press Enter for the next stop."
+  expect file_screen_after(file, each("ddd \r", "lsss\r")).contains("2/2  Stoop")
+  expect file_screen_after(file, "ddd l")
+    .words()
+    .list()
+    .join(" ")
+    .starts_with("THE MAIL ROUTE 1 Porch delivered 2 Stoop ↑↓ choose")
 }
