@@ -577,3 +577,24 @@ test "Enter and the list reach each of a file's levels, and no others" {
     .join(" ")
     .starts_with("THE MAIL ROUTE 1 Porch delivered 2 Stoop ↑↓ choose")
 }
+
+test "the list scrolls to the last of 30 levels, and opens it" {
+  var app = app_for(porch.repeat(30)), session = ui.Session.new((80, 24))
+  session.send_keys(" l{down.repeat(29)}")
+  frame = session.render((edit provider) => with ui.View = edit provider { show(edit app) })
+  expect ui.highlighted_text(frame).trim() == "30  Porch"
+  session.send_keys("\r")
+  expect render(edit session, edit app).contains("30/30  Porch")
+}
+
+test "the chosen level is in sight all the way down and up the longest list, which stays full" {
+  rows = each(6, 7, 16, 24, 55, 60)
+  var app = app_for(porch.repeat(50)), session = ui.Session.new((80, rows))
+  session.send_keys(" l")
+  for step in 0..99 {
+    frame = session.render((edit provider) => with ui.View = edit provider { show(edit app) })
+    expect ui.highlighted_text(frame).trim() == "{50 - (49 - step).abs()}  Porch"
+    expect frame.text().count("Porch") == min(rows - 5, 50)
+    session.send_keys(if step < 49 { down } else { up })
+  }
+}
