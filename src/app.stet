@@ -1,7 +1,7 @@
 // The player's sitting: which level is open, and what they can do to it. This knows nothing about
 // keys or the screen.
 import ./game { Game }
-import ./grid { Direction }
+import ./grid { Direction, Margins }
 import ./hint { Hint }
 import ./level { Level }
 import ./route { Route }
@@ -29,10 +29,12 @@ pub type App {
 }
 
 pub fn App.new(route: Route = Route.built_in()) -> App {
-  App { route, level_index: 0, game: route.levels[0].start() }
+  App { route, level_index: 0, game: route.stops[0].level.start() }
 }
 
-pub fn App.level(self) -> read Level { @route.levels[@level_index] }
+pub fn App.level(self) -> read Level { @route.stops[@level_index].level }
+
+pub fn App.margins(self) -> Margins { @route.stops[@level_index].margins }
 
 pub fn App.switch_to(edit self, mode: Mode) {
   @mode = mode

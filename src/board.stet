@@ -1,7 +1,7 @@
-// Draws a yard in the middle of a canvas.
+// Draws a yard so that it's in the middle of a canvas, together with its margins.
 import extra/tui { Color, Frame, Style }
 import ./art { Sprite, cell_columns, cell_rows }
-import ./grid { Cell }
+import ./grid { Cell, Margins }
 import ./ground { Ground }
 import ./preview { Preview }
 import ./wind { Wind }
@@ -16,31 +16,43 @@ fn Origin.locate(self, cell: Cell) -> (Int, Int) {
   (@column + cell.x * cell_columns, @row + cell.y * cell_rows)
 }
 
-// The columns and rows that the map takes, with no margin.
-pub fn size_of(ground: Ground) -> (Int, Int) {
+// The columns and rows that the map takes, with these margins.
+pub fn size_of(ground: Ground, margins: Margins = Margins {}) -> (Int, Int) {
   corner = ground.tiles.keys().last() else panic("a map has cells")
-  ((corner.x + 1) * cell_columns, (corner.y + 1) * cell_rows)
+  (
+    (margins.left + corner.x + 1 + margins.right) * cell_columns,
+    (margins.top + corner.y + 1 + margins.bottom) * cell_rows,
+  )
 }
 
-pub fn draw(edit frame: Frame, yard: Yard, preview: Preview?) {
-  origin = draw_ground(edit frame, yard.ground)
+pub fn draw(edit frame: Frame, yard: Yard, preview: Preview?, margins: Margins = Margins {}) {
+  origin = draw_ground(edit frame, yard.ground, margins)
   for weed in yard.weeds {
     place(edit frame, origin, yard.ground, weed, weed_sprite(yard.ground, yard.weeds, weed))
   }
 
-  if preview is some(shown) { draw_preview(edit frame, origin, yard, shown) }
+  if preview is some(shown) {
+    light_posts(edit frame, yard, shown, margins)
+    draw_preview(edit frame, origin, yard, shown)
+  }
 }
 
-pub fn light_posts(edit frame: Frame, yard: Yard, preview: Preview) {
-  origin = origin_in(frame, yard.ground)
+pub fn light_posts(edit frame: Frame, yard: Yard, preview: Preview, margins: Margins) {
+  origin = origin_in(frame, yard.ground, margins)
   for post in preview.cutting_posts(yard) {
     place(edit frame, origin, yard.ground, post, art.lit_post)
   }
 }
 
 // Draws the weeds halfway to where the wind takes them, so that the eye can follow which ones roll.
-pub fn draw_mid_roll(edit frame: Frame, ground: Ground, weeds: [Cell], blowing: Wind) {
-  origin = draw_ground(edit frame, ground)
+pub fn draw_mid_roll(
+  edit frame: Frame,
+  ground: Ground,
+  weeds: [Cell],
+  blowing: Wind,
+  margins: Margins = Margins {},
+) {
+  origin = draw_ground(edit frame, ground, margins)
   for at, landed in wind.roll(ground, weeds, blowing) {
     (from_column, from_row) = origin.locate(weeds[at])
     (to_column, to_row) = origin.locate(landed)
@@ -55,9 +67,9 @@ pub fn draw_mid_roll(edit frame: Frame, ground: Ground, weeds: [Cell], blowing: 
 }
 
 // Lays the mail on each cell of the doorway but the keeper's.
-pub fn draw_delivered(edit frame: Frame, yard: Yard) {
-  draw(edit frame, yard, none)
-  origin = origin_in(frame, yard.ground)
+pub fn draw_delivered(edit frame: Frame, yard: Yard, margins: Margins = Margins {}) {
+  draw(edit frame, yard, none, margins)
+  origin = origin_in(frame, yard.ground, margins)
   for cell, tile in yard.ground.tiles {
     if tile is :doorway and cell != yard.ground.keeper {
       place(edit frame, origin, yard.ground, cell, art.letter)
@@ -65,14 +77,17 @@ pub fn draw_delivered(edit frame: Frame, yard: Yard) {
   }
 }
 
-fn origin_in(frame: Frame, ground: Ground) -> Origin {
-  (columns, rows) = size_of(ground)
-  Origin { column: (frame.columns - columns) / 2, row: (frame.rows - rows) / 2 }
+fn origin_in(frame: Frame, ground: Ground, margins: Margins) -> Origin {
+  (columns, rows) = size_of(ground, margins)
+  Origin {
+    column: (frame.columns - columns) / 2 + margins.left * cell_columns,
+    row: (frame.rows - rows) / 2 + margins.top * cell_rows,
+  }
 }
 
-fn draw_ground(edit frame: Frame, ground: Ground) -> Origin {
+fn draw_ground(edit frame: Frame, ground: Ground, margins: Margins) -> Origin {
   art.fill_with_night(edit frame)
-  origin = origin_in(frame, ground)
+  origin = origin_in(frame, ground, margins)
   for cell, tile in ground.tiles {
     place(edit frame, origin, ground, cell, art.tile_sprite(tile))
   }
@@ -82,10 +97,9 @@ fn draw_ground(edit frame: Frame, ground: Ground) -> Origin {
   origin
 }
 
-// Lights the posts that cut and the weeds that they tear off, and puts arrows in each empty cell
-// that a weed is about to enter.
+// Lights the weeds that a post tears off, and puts arrows in each empty cell that a weed is about
+// to enter.
 fn draw_preview(edit frame: Frame, origin: Origin, yard: Yard, preview: Preview) {
-  light_posts(edit frame, yard, preview)
   for weed in preview.tearing {
     place(edit frame, origin, yard.ground, weed, Sprite {
       ..weed_sprite(yard.ground, yard.weeds, weed),

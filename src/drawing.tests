@@ -3,7 +3,7 @@ import random
 import ./game { Game }
 import ./grid { Cell, Direction }
 import ./ground { Ground }
-import ./wind { Wind }
+import ./level { Level }
 import ./yard { Move, Yard }
 
 pub const every_move: List<Move> =
@@ -30,28 +30,32 @@ pub fn random_line(seed: u64, bag: Str) -> Text {
   line
 }
 
-// A game of any size up to these, with a doorway, and weeds from sparse to nearly everywhere.
-pub fn random_game(edit rng: random.Rng, columns: Int, rows: Int, turns: Int) -> Game {
+// A level of any size up to these, with a doorway, and weeds from sparse to nearly everywhere.
+pub fn random_level(edit rng: random.Rng, columns: Int, rows: Int, turns: Int) -> Level {
   bags = ["........oooO_!#PGg", "......ooooooooO_!!YD=PGg", "..oooooooooooo!", ".......oY"]
   symbols = bags[rng.below(bags.size)].char_list()
   (width, height) = (2 + rng.below(columns - 1), 1 + rng.below(rows))
   var cells: List<Char> = ['K', 'O']
   while cells.size < width * height { cells.push(symbols[rng.below(symbols.size)]) }
   rng.shuffle(edit cells)
-  var line = "", winds = List<Wind>()
+  var drawing = "", winds = ""
   for at, symbol in cells {
-    if at > 0 and at % width == 0 { line.add(" ") }
-    line.push_char(symbol)
+    if at > 0 and at % width == 0 { drawing.add("\n") }
+    drawing.push_char(symbol)
   }
 
   // A wind often keeps its way, which takes clumps far over the edge.
-  var toward = Direction.all[rng.below(4)]
+  var way = rng.below(4)
   for _ in 0..=rng.below(turns) {
-    if rng.below(2) == 0 { toward = Direction.all[rng.below(4)] }
-    winds.push(Wind { toward, is_gust: rng.below(6) == 0 })
+    if rng.below(2) == 0 { way = rng.below(4) }
+    winds.push_char("neswNESW".char_list()[if rng.below(6) == 0 { way + 4 } else { way }])
   }
 
-  Game.new(yard_of(line, rng.below(4)), winds)
+  Level { name: "Any", lesson: "", drawing, winds, panels_in_hand: rng.below(4) }
+}
+
+pub fn random_game(edit rng: random.Rng, columns: Int, rows: Int, turns: Int) -> Game {
+  random_level(edit rng, columns, rows, turns).start()
 }
 
 pub fn to_line(ground: Ground, weeds: [Cell]) -> Text {

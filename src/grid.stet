@@ -21,6 +21,9 @@ pub fn Direction.opposite(self) -> Direction {
 // The map's top left cell is (0, 0). A cell may lie beyond the map's edge.
 pub data Cell { x: Int, y: Int }
 
+// How many cells lie beyond each edge of the map.
+pub data Margins { left: Size = 0, top: Size = 0, right: Size = 0, bottom: Size = 0 }
+
 pub fn Cell.next(self, toward: Direction) -> Cell {
   claim match toward {
     :north => result.x == @x and result.y == @y - 1

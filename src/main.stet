@@ -57,7 +57,7 @@ fn check(listed: [Level]) -> u8 {
   for index, level in listed {
     found = verdict.of(level.start())
     Console.print(found.line(index, level.name))
-    if found is not :ok(_) { code = 1 }
+    if found is not :ok(_, _) { code = 1 }
   }
 
   code

@@ -1,6 +1,6 @@
 // A slow solver in the owner's words, to compare the search with. It plays by the game's own rules.
 import ./game { Game }
-import ./grid { Cell, Direction }
+import ./grid { Cell, Direction, Margins }
 import ./ground { Tile }
 import ./yard { Move }
 
@@ -30,6 +30,20 @@ pub fn Model.best_win(edit self, game: Game) -> List<Move>? {
   best: List<Move>? = found.sorted_by(win => win.count(move => move != :wait)).first()
   @wins[position] = best
   best
+}
+
+// How far beyond the edge of this game's map a weed is, in any position that has been visited.
+pub fn Model.margins(self, game: Game) -> Margins {
+  spots = game.yard.ground.tiles.keys().map(cell => (cell.x, cell.y))
+  (right, bottom) = spots.max() else panic("a map has cells")
+  seen = spots + @wins.keys().flat_map(position => position.2)
+  (xs, ys) = (seen.map(spot => spot.0).sorted(), seen.map(spot => spot.1).sorted())
+  Margins {
+    left: -xs[0],
+    top: -ys[0],
+    right: xs[xs.size - 1] - right,
+    bottom: ys[ys.size - 1] - bottom,
+  }
 }
 
 fn try_move(game: Game, move: Move) -> Game? {

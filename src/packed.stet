@@ -2,7 +2,7 @@
 // packed.tests compares the two, so a change to a rule has to be made in both.
 import ./cell_set { CellSet }
 import ./game { Game }
-import ./grid { Cell }
+import ./grid { Cell, Margins }
 import ./ground { Ground, Tile }
 import ./wind { Wind }
 import ./yard { Yard }
@@ -56,6 +56,20 @@ pub fn Terrain.layout_of(self, yard: Yard) -> Layout {
 }
 
 pub fn Terrain.keeper_of(self, yard: Yard) -> Cell { moved(yard.ground.keeper, @offset) }
+
+// Returns the least margins that take in all of these weeds.
+pub fn Terrain.margins_for(self, weeds: CellSet) -> Margins {
+  corner = @map.cells().last() else panic("a map has cells")
+  var margins = Margins {}
+  for weed in weeds.cells() {
+    margins.left = max(margins.left, @offset.x - weed.x)
+    margins.top = max(margins.top, @offset.y - weed.y)
+    margins.right = max(margins.right, weed.x - corner.x)
+    margins.bottom = max(margins.bottom, weed.y - corner.y)
+  }
+
+  margins
+}
 
 pub fn Terrain.is_doorway_clear(self, layout: Layout) -> Bool {
   layout.weeds.intersection(@doorway).is_empty()

@@ -14,3 +14,15 @@ pub fn prairie(panels: Size) -> Text {
   rows = (porch_rows + ["", ""]).map(row => row.pad_end(12, '.'))
   "level: Prairie\nwinds: ssssnnnnssssnnnn\npanels: {panels}\n{rows.join("\n")}\n"
 }
+
+pub const long_tail = """
+  level: Long Tail
+  winds: sssnnn
+  ..###..
+  ..#D#..
+  ...O...
+  K.....o
+  ......o
+  ......o
+  ......o
+  """

@@ -1,6 +1,7 @@
 // Works out how to win, by playing every move from every position that play can reach.
+import ./cell_set { CellSet }
 import ./game { Game }
-import ./grid { Cell }
+import ./grid { Cell, Margins }
 import ./packed { Layout, Terrain }
 import ./wind { Wind }
 import ./yard { Move }
@@ -67,6 +68,13 @@ pub fn Search.solve(edit self, game: Game) -> List<Move>? {
   solution
 }
 
+// How far beyond the edge any play takes a weed, from the positions that have been solved.
+pub fn Search.margins(self) -> Margins {
+  var weeds = CellSet.of([])
+  for layout in @layouts { weeds = weeds.union(layout.weeds) }
+  @terrain.margins_for(weeds)
+}
+
 fn Search.effort(edit self, position: Position) -> Size? {
   if @efforts.get(position) is some(known) { return known }
   least: Size? = if position.turn < @winds.size {
@@ -82,7 +90,8 @@ fn Search.effort(edit self, position: Position) -> Size? {
   least
 }
 
-// It tries every move, even after one that can't be bettered, since a check counts the positions.
+// It tries every move, even after one that can't be bettered, since a check counts the positions
+// and measures the margins.
 fn Search.best_choice(edit self, position: Position) -> Choice? {
   var best: Choice? = none
   for move in moves {

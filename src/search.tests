@@ -24,21 +24,23 @@ test "the search finds the model's win, or none, on every turn of a random game"
   }
 }
 
-// Expects the model's win if the search may visit all the positions, and a failure with one fewer.
+// Expects the model's win and margins if the search may visit all the positions, and a failure if
+// it may visit one fewer.
 fn expect_as_modeled(game: Game) {
   var model = Model {}
   win = model.best_win(game)
-  expect solution_of(game, model.wins.size) == win
+  var search = Search.new(game, model.wins.size)
+  expect search.solve(game) == win and search.margins() == model.margins(game)
   expect solution_of(game, model.wins.size - 1) fails TooLarge {}
 }
 
-test "a random game is too large just if it has more positions than the limit" (seed: u64) {
+test "a random game has the model's win, margins and number of positions" (seed: u64) {
   set_time_limit(120s)
   var rng = random.new(seed)
   expect_as_modeled(drawing.random_game(edit rng, 4, 4, 5))
 }
 
-test "each of the twelve has the model's win and the model's number of positions" {
+test "each of the twelve has the model's win, margins and number of positions" {
   set_time_limit(120s)
   expect_as_modeled(levels.all[each(0..levels.all.size)].start())
 }

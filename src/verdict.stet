@@ -1,10 +1,12 @@
 // Whether a level is fit to be played.
 import ./game { Game }
+import ./grid { Margins }
 import ./search { Search }
 import ./yard { Move }
 
-// The first of these that applies. `ok` has the moves that the hints would give.
-pub type Verdict = won_by_standing_still | too_large | cannot_be_won | ok(List<Move>)
+// The first of these that applies. `ok` has the moves that the hints would give, and how far beyond
+// the edge any play takes a weed.
+pub type Verdict = won_by_standing_still | too_large | cannot_be_won | ok(List<Move>, Margins)
 
 pub fn of(start: Game) -> Verdict {
   if start.is_won_by(List.filled(start.forecast().size, Move.wait)) {
@@ -13,7 +15,7 @@ pub fn of(start: Game) -> Verdict {
 
   var search = Search.new(start)
   solution = search.solve(start) catch _ { return :too_large }
-  :ok(solution else return :cannot_be_won)
+  :ok(solution else return :cannot_be_won, search.margins())
 }
 
 // The line that a check prints for the level at this index.
@@ -22,7 +24,7 @@ pub fn Verdict.line(self, index: Size, name: Str) -> Text {
     :won_by_standing_still => "won by standing still"
     :too_large => "too large to check"
     :cannot_be_won => "can't be won"
-    :ok(moves) => "ok {moves.map(letter_of).join("")}"
+    :ok(moves, _) => "ok {moves.map(letter_of).join("")}"
   }
 
   "{index + 1}. {name}: {words}"

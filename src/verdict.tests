@@ -1,5 +1,5 @@
 import ./route_file
-import ./samples { prairie }
+import ./samples { long_tail, prairie }
 import ./solutions
 
 fn line_for(file: Str) -> Text {
@@ -26,5 +26,12 @@ test "being too large comes before not being winnable" {
 }
 
 test "each move has its letter" {
-  expect Verdict.ok(solutions.moves_of(".neswNESW")).line(9, "All") == "10. All: ok .neswNESW"
+  expect Verdict.ok(solutions.moves_of(".neswNESW"), Margins {}).line(9, "All")
+    == "10. All: ok .neswNESW"
+}
+
+test "a level that's ok has margins for as far as any play takes a weed" {
+  expect line_for(long_tail) == "1. Long Tail: ok ..eee."
+  :ok(_, margins) = of(route_file.read_levels(long_tail)[0].start()) else panic("it isn't ok")
+  expect margins == Margins { bottom: 3 }
 }

@@ -75,7 +75,7 @@ fn levels_page(app: App, selected: Size) {
     ui.label("THE MAIL ROUTE", style: bright)
     ui.label("")
     ui.with_size((_, rows) => {
-      count = app.route.levels.size
+      count = app.route.stops.size
       first = first_listed(selected, count, rows)
       for index in first..min(first + rows, count) { level_line(app, index, index == selected) }
     })
@@ -93,7 +93,7 @@ fn first_listed(selected: Size, count: Size, rows: Size) -> Size {
 }
 
 fn level_line(app: App, index: Size, is_selected: Bool) {
-  name = app.route.levels[index].name
+  name = app.route.stops[index].level.name
   mark = if app.delivered.has(index) { "delivered" } else { "" }
   line = "{"{index + 1}".pad_start(3)}  {name.pad_end(26)}{mark.pad_end(10)}"
   ui.label(line, style: Style {
@@ -129,7 +129,7 @@ fn title(app: App) {
   panels = app.game.yard.panels_in_hand
   ui.styled_text([
     Run { text: "TUMBLEWEED DELIVERY", style: bright },
-    Run { text: "   {app.level_index + 1}/{app.route.levels.size}  ", style: muted },
+    Run { text: "   {app.level_index + 1}/{app.route.stops.size}  ", style: muted },
     Run { text: app.level().name, style: plain },
     Run {
       text: if panels > 0 { "   carrying {panels.with_noun("panel", "panels")}" } else { "" },
@@ -153,9 +153,10 @@ fn forecast(game: Game) {
   ui.styled_text(runs)
 }
 
-// Returns whether the map fits. The legend gives way if the map would be left without a margin.
+// Returns whether the map fits, with the margins that its level needs. The legend gives way if
+// there wouldn't be a cell to spare on each side.
 fn board_and_legend(app: App) -> Bool {
-  (map_columns, map_rows) = board.size_of(app.game.yard.ground)
+  (map_columns, map_rows) = board.size_of(app.game.yard.ground, app.margins())
   var fits = false
   ui.with_size((columns, rows) => ui.row(height: :fill, () => {
     fits = columns >= map_columns and rows >= map_rows
@@ -177,21 +178,24 @@ fn board_and_legend(app: App) -> Bool {
 }
 
 fn draw_board(edit frame: Frame, app: App) {
-  game = app.game
+  (game, margins) = (app.game, app.margins())
   if app.is_mid_roll and game.past.last() is some(turn) {
     board.draw_mid_roll(
       edit frame,
       game.yard.ground,
       turn.before.weeds,
       game.winds[game.past.size - 1],
+      margins,
     )
 
     // The next key may come before the weeds are at rest.
-    if game.preview() is some(preview) { board.light_posts(edit frame, game.yard, preview) }
+    if game.preview() is some(preview) {
+      board.light_posts(edit frame, game.yard, preview, margins)
+    }
   } else if game.outcome() == :delivered {
-    board.draw_delivered(edit frame, game.yard)
+    board.draw_delivered(edit frame, game.yard, margins)
   } else {
-    board.draw(edit frame, game.yard, game.preview())
+    board.draw(edit frame, game.yard, game.preview(), margins)
   }
 }
 
@@ -214,7 +218,7 @@ fn status(app: App) -> (Text, Style) {
   }
 
   match app.game.outcome() {
-    some(:delivered) if app.level_index == app.route.levels.size - 1 =>
+    some(:delivered) if app.level_index == app.route.stops.size - 1 =>
       ("Delivered! That was the last stop on the route.", good)
     some(:delivered) => ("Delivered! Press Enter for the next stop.", good)
     some(:buried) =>

@@ -2,14 +2,16 @@
 import random
 import ./app { Mode }
 import ./drawing { every_move }
-import ./grid { Cell }
+import ./grid { Cell, Margins }
+import ./level { Level }
 import ./levels
 import ./preview
 import ./route { Route }
 import ./route_file
-import ./samples { porch }
+import ./samples { long_tail, porch }
 import ./screen as reader
 import ./solutions { LevelIndex, winning_moves }
+import ./verdict
 import ./wind { Wind }
 import ./yard { Move }
 
@@ -597,4 +599,75 @@ test "the chosen level is in sight all the way down and up the longest list, whi
     expect frame.text().count("Porch") == min(rows - 5, 50)
     session.send_keys(if step < 49 { down } else { up })
   }
+}
+
+// Counts the top left and the bottom right corners of weeds. The legend has a weed too, which a
+// short window may cut in half.
+fn expect_every_weed(screen: Str, game: Game) {
+  expect screen.count("⣰") == game.yard.weeds.size + screen.count("Tumbleweed")
+  expect screen.count("⠏") == game.yard.weeds.size + screen.count("hooks onto")
+}
+
+test "a file's level waits for a window with room for every weed that may go over the edge" {
+  (size, fits) = each(((80, 20), false), ((80, 25), false), ((80, 26), true), ((80, 40), true))
+  var app = app_for(long_tail), session = ui.Session.new(size)
+  app.open(0)
+  session.send_keys("  {right}")
+  screen = render_settled(edit session, edit app)
+  expect screen.contains("Make the window larger.") == not fits
+  expect app.game.past.size == if fits { 3 } else { 0 }
+  if fits {
+    expect every y in 6..=9 { app.game.yard.weeds.has(Cell { x: 6, y }) }
+    expect_every_weed(screen, app.game)
+  }
+
+  // Only this window has room for three cells on every side.
+  if size.1 == 40 {
+    reader.expect_yard(screen, app.game.yard, Wind { toward: :north }, margin: 3)
+  }
+}
+
+// A level that checks ok, and in which some play takes a weed over the edge.
+fn random_overhanging_level(edit rng: random.Rng) -> Level {
+  loop {
+    level = drawing.random_level(edit rng, 5, 4, 5)
+    if verdict.of(level.start()) is :ok(_, margins) and margins != Margins {} { return level }
+  }
+}
+
+test "in any window where a file's level can be played, every weed is in sight" (seed: u64) {
+  set_time_limit(120s)
+  var rng = random.new(seed), app = App.new(Route.checked([random_overhanging_level(edit rng)]))
+  var session = ui.Session.new((80, 24))
+  app.open(0)
+  for _ in 0..8 {
+    // The window is about as small as the level needs, or about as small as the legend does.
+    (columns, rows) = board.size_of(app.game.yard.ground, app.margins())
+    session.resize(
+      (max(columns + 1 + rng.below(3) + 32 * rng.below(2), 24), rows + 5 + rng.below(4))
+    )
+    screen = render_settled(edit session, edit app)
+    if not screen.contains("Make the window larger.") { expect_every_weed(screen, app.game) }
+
+    app.play(every_move[rng.below(every_move.size)])
+  }
+}
+
+// The row and the column at which some text first shows.
+fn place_of(screen: Str, text: Str) -> (Int, Int) {
+  row = screen.lines().find_where(line => line.contains(text)) else panic("{text} isn't shown")
+  (row, screen.lines()[row].cut_text(text).0.char_count())
+}
+
+test "a map with a margin on one side stays in its place while weeds roll, and after a win" {
+  var app = app_for(long_tail), session = ui.Session.new((80, 30))
+  app.open(0)
+  (row, column) = place_of(render(edit session, edit app), "┌──┐")
+  for key in [" ", " ", "d", "d", "d", " "] {
+    session.send_keys(key)
+    expect place_of(render(edit session, edit app), "┌──┐") == (row, column)
+    expect place_of(render_settled(edit session, edit app), "┌──┐") == (row, column)
+  }
+
+  expect place_of(render(edit session, edit app), art.letter.top) == (row + 2, column)
 }
