@@ -142,11 +142,18 @@ fn weed_sprite(ground: Ground, weeds: [Cell], weed: Cell) -> Sprite {
   }
 }
 
-// The sign hangs on the wall above the door.
+// The sign hangs on the wall above the door. It's left out if it would cover any other tile.
 fn draw_sign(edit frame: Frame, origin: Origin, ground: Ground) {
   doors = ground.tiles.keys().filter(cell => ground.tiles[cell] == :door)
   first = doors.first() else return
-  (column, row) = origin.locate(first.next(:north))
+  above = first.next(:north)
+  indent = (doors.size * cell_columns - sign.size) / 2
+  for at in indent..indent + sign.size {
+    behind = Cell { x: above.x + at.floor_div(cell_columns), y: above.y }
+    if ground.tiles.get(behind) is not none | some(:wall) { return }
+  }
+
+  (column, row) = origin.locate(above)
   style = Style { color: art.cream, background: art.teal, bold: true }
-  frame.put(column + (doors.size * cell_columns - sign.size) / 2, row + 1, sign, style)
+  frame.put(column + indent, row + 1, sign, style)
 }

@@ -19,6 +19,12 @@ test "a yard is drawn with its sign, its weeds and its keeper" {
   ]
 }
 
+test "the sign is left out where it would cover anything but a wall" {
+  line = each("G## #D# KO.", "#_# #D# KO.", "##P #D# KO.", "###! #DD# KO..")
+  next = Wind { toward: :south }
+  screen.expect_yard(picture(yard_of(line), (28, 10), next).join("\n"), yard_of(line), next)
+}
+
 test "each tile has its own picture" {
   expect picture(yard_of("K._=!PGg"), (32, 2))
     == ["▄██▄    ░░░░╂╂╂╂▄▄▄▄╔╦╦╗┏><┓┏  ┓", "(••) ˙  ░░░░╂╂╂╂ ██ ╚╩╩╝┗><┛┗  ┛"]
