@@ -1,9 +1,6 @@
 // Plays every level of the built program, PROGRAM, on a terminal of its own, and then quits.
-import exec
-import net
 import settings
-import tasks
-import extra/tui
+import ./player { Player }
 
 const winning_keys: List<Text> = [
   ".wd.",
@@ -20,40 +17,18 @@ const winning_keys: List<Text> = [
   "aewwwdew.d....",
 ]
 
-// Plays the program's output on `screen`, which is a terminal emulator, until that shows `text`.
-fn wait_for(terminal: net.Conn, edit screen: tui.Pane, text: Str) {
-  while not screen.frame(0).text().contains(text) {
-    output = tasks.limit_waits(10s, () => terminal.next()) catch _ { none }
-    _ = screen.push(output else panic("it didn't show {text}, but {screen.frame(0).text()}"))
-  }
-}
-
 fn main() {
   program = settings.program("PROGRAM") else panic("PROGRAM isn't set")
-  options = exec.Start {
-    input: :terminal,
-    output: :terminal,
-    rows: 24,
-    columns: 80,
-    input_permit: exec.any_input(),
-  }
-
-  :started(child) = exec.start(program, options) else panic("it didn't start")
-  terminal = Exec.stream(child, :input) else panic("it has no terminal")
-  var screen = tui.Pane.new(80, 24, 0)
-  wait_for(terminal, edit screen, "Any key")
+  var player = Player.start(program, 80, 24)
+  player.wait_for("Any key")
   for at, keys in winning_keys {
-    terminal.add("\r".bytes)
-    wait_for(terminal, edit screen, " {at + 1}/{winning_keys.size} ")
-    wait_for(terminal, edit screen, "mail in")
-    terminal.add(keys.bytes)
-    wait_for(terminal, edit screen, "Delivered!")
+    player.press("\r")
+    player.wait_for(" {at + 1}/{winning_keys.size} ")
+    player.wait_for("mail in")
+    player.press(keys)
+    player.wait_for("Delivered!")
   }
 
-  wait_for(terminal, edit screen, "last stop")
-  terminal.add("q".bytes)
-
-  // Read to the end, since it can't end while the terminal's buffer is full.
-  while tasks.limit_waits(10s, () => terminal.next()) is not none {}
-  if not exec.wait_for_end(child) is :exited(0) { panic("it didn't end cleanly") }
+  player.wait_for("last stop")
+  player.quit()
 }
