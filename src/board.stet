@@ -78,6 +78,17 @@ pub fn draw_delivered(edit frame: Frame, yard: Yard, margins: Margins = Margins 
 }
 
 fn origin_in(frame: Frame, ground: Ground, margins: Margins) -> Origin {
+  // If there's room for the map and its margins, all of them are inside the frame.
+  claim if size_of(ground, margins) returns needed
+      and size_of(ground) returns map
+      and frame.columns >= needed.0
+      and frame.rows >= needed.1 {
+    result.column >= margins.left * cell_columns
+      and result.row >= margins.top * cell_rows
+      and result.column + map.0 + margins.right * cell_columns <= frame.columns
+      and result.row + map.1 + margins.bottom * cell_rows <= frame.rows
+  }
+
   (columns, rows) = size_of(ground, margins)
   Origin {
     column: (frame.columns - columns) / 2 + margins.left * cell_columns,

@@ -5,7 +5,7 @@ import ./game { Game }
 import ./grid { Cell, Margins }
 import ./ground { Ground, Tile }
 import ./wind { Wind }
-import ./yard { Yard }
+import ./yard { Move, Yard }
 
 // What no turn changes. A set has no negative cells, so every cell in this module is moved by
 // `offset`, which is as far as the winds could take a weed to the left and up.
@@ -108,4 +108,17 @@ pub fn Terrain.blow(self, layout: Layout, in_the_way: Cell?, wind: Wind) -> Layo
 
   rolled = held.union(weeds.difference(held).shifted(wind.toward))
   Layout { ..layout, weeds: rolled.joined_to(@map) }
+}
+
+// Plays a whole turn, and returns none if the move is refused. The search is proved against this,
+// and the tests compare it with the game.
+pub fn Terrain.play(self, layout: Layout, keeper: Cell, move: Move, wind: Wind) -> (Layout, Cell)? {
+  (changed, standing) = match move {
+    :wait => (layout, keeper)
+    :step(toward) if @can_step(layout, keeper.next(toward)) => (layout, keeper.next(toward))
+    :step(_) => return none
+    :reach(toward) => (try @reach(layout, keeper.next(toward)), keeper)
+  }
+
+  (@blow(changed, changed.keeper_in_the_way(standing, wind), wind), standing)
 }

@@ -1,27 +1,16 @@
 import random
 import ./drawing { every_move }
 import ./grid { Direction }
-import ./yard { Move }
-
-// Plays a turn by this module's rules. Returns none if the move is refused.
-fn packed_turn(terrain: Terrain, yard: Yard, move: Move, wind: Wind) -> (Layout, Cell)? {
-  var layout = terrain.layout_of(yard), keeper = terrain.keeper_of(yard)
-  match move {
-    :wait => {}
-    :step(toward) => {
-      keeper = keeper.next(toward)
-      if not terrain.can_step(layout, keeper) { return none }
-    }
-    :reach(toward) => layout = try terrain.reach(layout, keeper.next(toward))
-  }
-
-  (terrain.blow(layout, layout.keeper_in_the_way(keeper, wind), wind), keeper)
-}
 
 // Plays the move if it's allowed, by both sets of rules, and expects the same of each.
 fn play_both_ways(edit game: Game, move: Move) {
   terrain = Terrain.new(game)
-  packed = packed_turn(terrain, game.yard, move, game.forecast()[0])
+  packed = terrain.play(
+    terrain.layout_of(game.yard),
+    terrain.keeper_of(game.yard),
+    move,
+    game.forecast()[0],
+  )
   game.play(move) catch _ {
     expect packed is none
     return

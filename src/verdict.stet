@@ -1,7 +1,8 @@
 // Whether a level is fit to be played.
 import ./game { Game }
 import ./grid { Margins }
-import ./search { Search }
+import ./packed { Terrain }
+import ./search { Search, can_win_from }
 import ./yard { Move }
 
 // The first of these that applies. `ok` has the moves that the hints would give, and how far beyond
@@ -9,6 +10,15 @@ import ./yard { Move }
 pub type Verdict = won_by_standing_still | too_large | cannot_be_won | ok(List<Move>, Margins)
 
 pub fn of(start: Game) -> Verdict {
+  claim (result is :won_by_standing_still)
+    == start.is_won_by(List.filled(start.forecast().size, Move.wait))
+  claim if result is :ok(moves, _) { start.is_won_by(moves) }
+  claim if result is :cannot_be_won {
+    every budget: Int {
+      not can_win_from(Terrain.new(start), start, start.past.size, budget)
+    }
+  }
+
   if start.is_won_by(List.filled(start.forecast().size, Move.wait)) {
     return :won_by_standing_still
   }
