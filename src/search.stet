@@ -31,7 +31,7 @@ data Position { turn: Size, layout: Size, keeper: Cell }
 data Choice { move: Move, next: Position, effort: Size }
 
 // Whether some moves win from here, with no more than `budget` of them that aren't waits.
-pub spec fn can_win(
+spec fn can_win(
   terrain: Terrain,
   winds: [Wind],
   turn: Int,
@@ -67,6 +67,7 @@ pub type Search {
   // The least effort that wins from each position that has been visited, or none if it's lost.
   efforts: Map<Position, Size?> = Map(),
 }
+  // What's remembered is right, and a layout never changes its number.
   claim every key, next in @blown {
     key.0 < @winds.size
       and key.1 < @layouts.size
@@ -105,6 +106,7 @@ spec fn Search.wins_within(self, position: Position, budget: Int) -> Bool {
     )
 }
 
+// Whether such a win begins with this move.
 spec fn Search.wins_by(self, position: Position, move: Move, budget: Int) -> Bool {
   position.layout < @layouts.size
     and position.turn < @winds.size
@@ -245,6 +247,8 @@ fn Search.best_choice(edit self, position: Position) -> Choice? {
   best
 }
 
+// Whether the choice has the least effort of any win that begins with its move, and the rest of
+// that effort is just what its next position needs.
 spec fn Search.is_right(self, position: Position, choice: Choice) -> Bool {
   choice.next.layout < @layouts.size and every budget: Int {
     @wins_by(position, choice.move, budget) == (choice.effort <= budget)
@@ -269,9 +273,6 @@ fn Search.choice(edit self, position: Position, move: Move) -> Choice? {
   cost = Int(move is not :wait)
   prove every budget: Int {
     @wins_by(position, move, budget) == (rest is some(least) and least + cost <= budget)
-  } by {
-    prove @wins_by(position, move, budget) == @wins_within(next, budget - cost)
-    prove @wins_within(next, budget - cost) == (rest is some(least) and least <= budget - cost)
   }
 
   Choice { move, next, effort: (try rest) + cost }
