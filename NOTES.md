@@ -34,4 +34,6 @@ These are the readings that were chosen for route files, for the owner to confir
 - In a window too small for the level, a message takes its place, over the other lines if it must, and only L, `?` and Q work. The legend is dropped first.
 - Keys work while the weeds are drawn rolling, when the forecast and the lit posts are already those of the next wind. Keys that arrive together are all played, though the screen isn't drawn between them.
 - In the twelve, the part of a clump that's over the edge is drawn only as far as the window has room, which is at least one cell at 80 by 24. None of them may take a weed further than that.
+- The sign over the door is left out if it would cover any tile but a wall.
+- A lesson has two lines of the screen, and ends in an ellipsis if it needs more.
 - Ctrl-H counts as Backspace, since some terminals send it for that key.

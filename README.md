@@ -1,9 +1,11 @@
 # Tumbleweed Delivery
 
-A puzzle for the terminal, in twelve levels. The only door of a desert post office is buried in tumbleweeds, which are too prickly to push. After each of your turns, the wind rolls every loose weed one cell. Stand in their way, swing gates and set fence panels, so that the doorway is clear when the mail arrives.
+A puzzle for the terminal, in twelve levels and any that you write. The only door of a desert post office is buried in tumbleweeds, which are too prickly to push. After each of your turns, the wind rolls every loose weed one cell. Stand in their way, swing gates and set fence panels, so that the doorway is clear when the mail arrives.
 
     stet build
-    tmp/main
+    tmp/main                     # play the twelve
+    tmp/main route.txt           # play a file's levels
+    tmp/main --check route.txt   # check them, or with no file the twelve
 
 It's made for a UTF-8 terminal of 80 by 24 or more. It looks best with 256 colors, works with 16, and respects NO_COLOR. It saves nothing, and every level is open from the start.
 
@@ -21,11 +23,63 @@ The top of the screen lists every wind that's left before the mail. Arrows on th
 | E, then a direction | Swing a gate, or lift or set down a panel |
 | U, Z or Backspace | Undo a turn |
 | R | Start the level again |
-| H | Get a hint |
+| H | Get the next move of a win from here, or how many turns to undo if there's none |
 | Enter | Go on, after a win |
 | L, `?`, Q | List the levels, read the rules, quit |
 
 To win the first level, press any key to leave the rules, and then Space, Up, Right, Space.
+
+## Writing a route
+A route is a text file of 1 to 50 levels, one after another. This one has two:
+
+```
+level: Porch
+lesson: Keep it out.
+winds: ssnn
+..###..
+..#D#..
+...O...
+K......
+.......
+
+level: Two Doors
+winds: sssnnN
+panels: 1
+.#####.
+.#D#D#.
+..O.O..
+.K.....
+......Y
+.......
+```
+
+Blank lines, and spaces or carriage returns that end a line, are ignored. A level has these lines, in this order:
+
+| Line | What it has |
+|-|-|
+| `level: NAME` | 1 to 24 printable characters |
+| `lesson: TEXT`, if you like | Up to 140 printable characters. The screen has two lines for it |
+| `winds: LETTERS` | 1 to 16 of `n`, `e`, `s` and `w`, for the way that each wind blows. A capital is a gust |
+| `panels: N`, if you like | 0 to 3 panels, which the keeper starts with |
+| The map | 1 to 10 equally long rows of 1 to 16 cells, with exactly one keeper and at least one doorway cell |
+
+In the map, `.` is sand, `_` doorway, `#` wall, `D` door, `Y` cactus, `=` fence, `!` post, `P` panel, `G` shut gate, `g` open gate, `K` the keeper, `o` a weed and `O` a weed in the doorway.
+
+The first fault in a file is reported as `FILE:LINE: reason`, or `FILE: reason` if the file is empty or can't be read, and the exit code is 2. Otherwise `--check` prints a line for each level:
+
+```
+1. Porch: ok eee.
+2. Two Doors: ok ee.We.
+```
+
+A level gets the first of these verdicts that applies. The check exits with 0 if all are ok, and otherwise with 1.
+
+- `won by standing still`
+- `too large to check`, if play can reach more than 200,000 positions. Fewer panels, gates or winds soon bring that down.
+- `can't be won`
+- `ok`, and the moves that the hints would give: `.` waits, `nesw` step, and a capital is E and that direction. They're the win with the fewest turns that aren't waits.
+
+A file is played only if every level is ok, so it's checked first, which can take a fifth of a second for each of the largest levels. A level needs a window with room for its map, and for every cell beyond the edge that any play takes a weed to. A cell takes 4 columns and 2 rows, and the rest of the screen takes 2 columns and 6 rows, or more rows if a line wraps.
 
 ## What's proved
 These hold for any map and any forecast, for each turn that finishes. They're about the game and its preview, and stop short of the keys and the screen.
@@ -41,14 +95,32 @@ These hold for any map and any forecast, for each turn that finishes. They're ab
 - A refused move changes nothing in the game, and undo restores the position before the last turn.
 - A level is won exactly when the last wind has blown and no weed is in the doorway.
 
+Checks and hints come from a search, which plays by a second, faster copy of the rules. These are proved by that copy's rules, for each search that finishes. That the copy agrees with the game is only tested.
+
+- A level is said not to be winnable only if no moves win it.
+- A hint says to undo only if no win is left. Undoing that many turns leaves a win, and undoing fewer doesn't.
+- No win has fewer turns that aren't waits than the one that a hint begins.
+
+These are by the game's own rules.
+
+- A level is said to be won by standing still exactly if it is.
+- A file's levels are accepted for play exactly if all of them are ok.
+- The moves of a level that's ok do win it, and the move that a hint names begins a win. This is checked on every call, by playing the win in the game.
+
 ## What's only tested
-- That the screen shows the game. Tests read it back, and compare each cell's picture, the lit posts and the arrows with the position, on random maps and through random play of every level. They check the forecast and the status line on every turn too. The weeds' colors, the legend and the picture of a roll have only examples.
-- That a window from 23 by 1 to 80 by 24 shows either the whole map and forecast, or that it's too small. This is tried on the first and last levels.
+- That the search's copy of the rules does what the game does. Every move is compared through random games, and random play on maps up to the largest.
+- That ties between hints go in the right order, that positions are counted rightly, and that the room which a level needs beyond the edge is measured rightly. The search is compared with a slow solver that plays the game itself, on the twelve and on small random levels.
+- That a route file is read correctly and its faults are blamed on the right lines, and what the program prints and exits with. The example above is checked too.
+- That every weed of a file's level is on the screen whenever it can be played. This is tried by random play of random levels, in windows about as small as they allow.
+- That the list shows the chosen level, in windows of 6 rows or more.
+- That a hint comes within half a second. A script times one on a level of 197,594 positions, and another checks 50 such levels.
+- That the screen shows the game. Tests read it back, and compare each cell's picture, the lit posts and the arrows with the position, on random maps and through random play of the twelve. They check the forecast and the status line on every turn too. The weeds' colors, the legend and the picture of a roll have only examples.
+- That a window from 23 by 1 to 80 by 24 shows either the whole map and forecast, or that it's too small. This is tried on the first and last of the twelve.
 - That a key changes the game only while the map is on the screen, and that a gust or a lit post is showing before a clump breaks, even while weeds are rolling. These are tried by random play.
 - That no character is drawn in the color of its background, with 16 colors or 256. This is tried on random maps and on each page.
-- That no weed goes more than one cell beyond the edge, so that all are in sight at 80 by 24. This is tried in every position of every level.
+- That no weed in the twelve goes more than one cell beyond the edge, so that all are in sight at 80 by 24. This is tried in every position of each.
 - That each key makes the right move, and that a refusal gives the right reason.
-- That a level's drawing and letters are read correctly, that every level can be won, that none is won by standing still, and that doing what the hints say wins.
+- That a level's drawing and letters are read correctly, that each of the twelve can be won, that none is won by standing still, and that doing what the hints say wins.
 - That a turn finishes, and that the terminal is put back. A script plays all twelve levels through the built program.
 
-The wind is also compared with a separate model, on random maps. A level's drawing is checked at run time, when the level is opened.
+The wind is also compared with a separate model, on random maps. The drawing of one of the twelve is checked at run time, when it's opened.

@@ -105,3 +105,11 @@ test "a file with a level that isn't ok gets just those levels' lines, and the s
   expect run("porch.txt", mixed)
     == (1, "", "2. Calm: won by standing still\n3. Stuck: can't be won\n")
 }
+
+const readme: [u8] = embed "../README.md"
+
+test "the route in README.md checks ok, as it says" {
+  [_, route, _, printed, ..] = readme.utf8_lossy().split_text("```\n").map(part => "{part}")
+    else panic("README.md has no example")
+  expect run("--check porch.txt", route) == (0, printed, "")
+}
