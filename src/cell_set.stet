@@ -1,5 +1,4 @@
 // A set of cells with a bit for each, so that a whole row of weeds can be moved at once.
-import arrays
 import ./grid { Cell, Direction }
 
 // There's room for the largest map, of 16 by 10 cells, and for as far as 16 winds can blow a weed.
@@ -30,16 +29,16 @@ pub fn CellSet.is_empty(self) -> Bool { self == CellSet {} }
 
 pub fn CellSet.toggle(edit self, cell: Cell) { @rows[cell.y] ^= u32(1) << cell.x }
 
-pub fn CellSet.union(self, other: CellSet) -> CellSet {
-  CellSet { rows: arrays.filled_by(y => @rows[y] | other.rows[y]) }
-}
+pub fn CellSet.union(self, other: CellSet) -> CellSet { @combine(other, (a, b) => a | b) }
 
-pub fn CellSet.intersection(self, other: CellSet) -> CellSet {
-  CellSet { rows: arrays.filled_by(y => @rows[y] & other.rows[y]) }
-}
+pub fn CellSet.intersection(self, other: CellSet) -> CellSet { @combine(other, (a, b) => a & b) }
 
-pub fn CellSet.difference(self, other: CellSet) -> CellSet {
-  CellSet { rows: arrays.filled_by(y => @rows[y] & ~other.rows[y]) }
+pub fn CellSet.difference(self, other: CellSet) -> CellSet { @combine(other, (a, b) => a & ~b) }
+
+fn CellSet.combine(self, other: CellSet, row_of: fn(u32, u32) -> u32) -> CellSet {
+  var combined = CellSet {}
+  for y in 0..height { combined.rows[y] = row_of(@rows[y], other.rows[y]) }
+  combined
 }
 
 // Moves every cell one step. One that leaves the room that a set has is dropped.
