@@ -244,6 +244,11 @@ fn Search.best_choice(edit self, position: Position) -> Choice? {
     if not (best is some(earlier) and earlier.effort <= choice.effort) { best = choice }
   }
 
+  // The list leaves out no move.
+  prove every move: Move {
+    any at in 0..moves.size { moves[at] == move }
+  }
+
   best
 }
 
