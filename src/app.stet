@@ -27,6 +27,9 @@ pub type App {
   // True for a moment after each turn, while the weeds are drawn on their way.
   pub readonly is_mid_roll: Bool = false,
 }
+  // The level that's open, and any that's chosen in the list, are on the route.
+  claim @route.has(@level_index)
+  claim if @mode is :choosing(index) { @route.has(index) }
 
 pub fn App.new(route: Route = Route.built_in()) -> App {
   App { route, level_index: 0, game: route.stops[0].level.start() }
@@ -37,6 +40,8 @@ pub fn App.level(self) -> read Level { @route.stops[@level_index].level }
 pub fn App.margins(self) -> Margins { @route.stops[@level_index].margins }
 
 pub fn App.switch_to(edit self, mode: Mode) {
+  require if mode is :choosing(index) { @route.has(index) }
+
   @mode = mode
   @notice = none
   @settle()
