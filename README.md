@@ -20,6 +20,7 @@ The top of the screen lists every wind that's left before the mail. Arrows on th
 |-|-|
 | Arrows or W, A, S, D | Step. Walk into a shut gate to open it, or into a panel to lift it |
 | Space or `.` | Wait a turn |
+| F | Wait turn after turn until the mail comes. U takes those turns back one at a time |
 | E, then a direction | Swing a gate, or lift or set down a panel |
 | U, Z or Backspace | Undo a turn |
 | R | Start the level again |

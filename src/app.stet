@@ -91,3 +91,12 @@ pub fn App.play(edit self, move: Move) {
   @is_mid_roll = true
   if @game.outcome() == :delivered { _ = @delivered.add(@level_index) }
 }
+
+// Waits turn after turn. It stops short of the mail at a lit post, which the player has to be shown
+// before it cuts. The forecast has already shown every gust.
+pub fn App.wait_for_mail(edit self) {
+  while @game.outcome() is none {
+    @play(:wait)
+    if @game.has_lit_post() { return }
+  }
+}

@@ -39,6 +39,10 @@ pub fn Game.preview(self) -> Preview? {
   preview.of(@yard, try @forecast().first())
 }
 
+pub fn Game.has_lit_post(self) -> Bool {
+  @preview() is some(shown) and not shown.tearing.is_empty()
+}
+
 // Returns none until the mail arrives.
 pub fn Game.outcome(self) -> Outcome? {
   claim (result is none) == (@past.size < @winds.size)

@@ -29,8 +29,8 @@ const rules: List<(Text, Text)> = [
   ),
   (
     "You",
-    "Step with the arrows or WASD, or wait with Space. Weeds stop against you, shut "
-      + "gates and panels, as they do against a wall.",
+    "Step with the arrows or WASD. Space waits a turn, and F waits for "
+      + "the mail. Weeds stop against you, walls, shut gates and panels.",
   ),
   (
     "Hands",

@@ -264,7 +264,7 @@ test "however the window is resized, a key changes the game only if the map was 
   index: LevelIndex,
   seed: u64,
 ) {
-  typed = ["w", "a", "s", "d", " ", "e", "u", "r", "h", "?", "\r", "\x1b"]
+  typed = ["w", "a", "s", "d", " ", "f", "e", "u", "r", "h", "?", "\r", "\x1b"]
   var app = App.new(), session = ui.Session.new((80, 24)), rng = random.new(seed)
   app.open(index)
   for _ in 0..40 {
@@ -543,7 +543,7 @@ test "letters land in the doorway after a win, and only then" {
 }
 
 test "any keys can be typed in a window of any size" (choices: List<u8>, columns: u8, rows: u8) {
-  typed = ["w", "a", "s", "d", " ", "e", "u", "r", "h", "l", "?", "\r", "\x1b", "x"]
+  typed = ["w", "a", "s", "d", " ", "f", "e", "u", "r", "h", "l", "?", "\r", "\x1b", "x"]
   var app = App.new(), session = ui.Session.new((Int(columns) / 2, Int(rows) / 6))
   for choice in choices {
     session.send_keys(typed[choice % typed.size], uses_alt: false)
@@ -670,4 +670,70 @@ test "a map with a margin on one side stays in its place while weeds roll, and a
   }
 
   expect place_of(render(edit session, edit app), art.letter.top) == (row + 2, column)
+}
+
+test "F waits until the mail comes, and a hint counts its turns one by one" {
+  screen = screen_after(0, "f")
+  expect screen.contains("The mail is here.")
+  expect status_line(screen)
+    == "The doorway is buried, and the mail rides on. U undoes, and R tries again."
+  expect status_line(screen_after(0, "fh")) == "Hint: this try can't be won. Undo 3 turns."
+}
+
+test "a win by F is marked in the list, and Enter goes on" {
+  won = "{up}{right}{right}f"
+  expect status_line(screen_after(1, won)) == "Delivered! Press Enter for the next stop."
+  expect after(1, "{won}f") == after(1, won)
+  expect screen_after(1, "{won}fl").words().list().join(" ").contains("2 Hooked delivered")
+  expect screen_after(1, "{won}fl\x1b\r").contains("3/12  Bad Company")
+}
+
+test "U takes back one of F's turns, and a capital F waits too" {
+  steps = "{up}{right}{right}"
+  expect screen_after(1, "{steps}fu").contains("mail in 1 turn")
+  expect screen_after(1, "{steps}fuuu").contains("mail in 3 turns")
+  expect game_after(1, "{steps}fuuu") == game_after(1, steps)
+  expect status_line(screen_after(1, "{steps}fuuuF")) == "Delivered! Press Enter for the next stop."
+}
+
+test "once the mail has come, F does nothing, and leaves a hint on the screen" {
+  typed = each("f", "fh", " wd ")
+  expect after(0, "{typed}f") == after(0, typed)
+}
+
+test "F only calls off a reach or leaves the rules, and does nothing in the list" {
+  (app, screen) = after(0, each("ef", "?f", "lf\x1b"))
+  expect screen.contains("mail in 4 turns") and not screen.contains("which way")
+  expect app == after(0, "").0
+  expect after(0, "lf") == after(0, "l")
+}
+
+const long_wait: Text = samples.porch_as("Long Wait", "ssnnnnnnnnnnnnnn")
+
+test "F waits out a file's sixteen winds, and each wait takes its own U" {
+  steps = right.repeat(3)
+  expect status_line(file_screen_after(long_wait, "{steps}f"))
+    == "Delivered! That was the last stop on the route."
+  screen = file_screen_after(long_wait, "{steps}f{"u".repeat(13)}")
+  expect screen.contains("mail in 13 turns") and screen == file_screen_after(long_wait, steps)
+}
+
+test "F plays no turn in a window that's too small for the level" {
+  var app = app_for(long_wait), session = ui.Session.new((80, 12))
+  session.send_keys(" f")
+  expect render_settled(edit session, edit app).contains("Make the window larger.")
+  session.resize((80, 24))
+  expect render_settled(edit session, edit app).contains("mail in 16 turns")
+}
+
+test "F doesn't play past a post that hasn't been shown lit" {
+  expect not screen_after(9, "").contains(art.lit_post.bottom)
+  expect screen_after(9, "f").contains(art.lit_post.bottom)
+}
+
+test "the rules tell of F, and still fit" {
+  var app = App.new(), session = ui.Session.new((80, each(23, 24)))
+  screen = render(edit session, edit app)
+  expect screen.words().list().join(" ").contains("F waits for the mail.")
+  expect screen.contains("Each takes a turn.") and not screen.contains("…")
 }
