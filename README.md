@@ -28,6 +28,8 @@ The top of the screen lists every wind that's left before the mail. Arrows on th
 | Enter | Go on, after a win |
 | L, `?`, Q | List the levels, read the rules, quit |
 
+F pauses for a moment at each lit post, so that you see it before it cuts. If you move, undo, ask for a hint or leave the map in that moment, F goes no further.
+
 To win the first level, press any key to leave the rules, and then Space, Up, Right, Space.
 
 ## Writing a route

@@ -26,6 +26,8 @@ pub type App {
   pub readonly notice: Notice? = none,
   // True for a moment after each turn, while the weeds are drawn on their way.
   pub readonly is_mid_roll: Bool = false,
+  // True while a wait for the mail has paused to show a lit post. Doing anything else calls it off.
+  pub readonly is_waiting_for_mail: Bool = false,
 }
   // The level that's open, and any that's chosen in the list, are on the route.
   claim @route.has(@level_index)
@@ -44,6 +46,7 @@ pub fn App.switch_to(edit self, mode: Mode) {
 
   @mode = mode
   @notice = none
+  @is_waiting_for_mail = false
   @settle()
 }
 
@@ -68,6 +71,8 @@ pub fn App.undo(edit self) {
 }
 
 pub fn App.ask_for_hint(edit self) {
+  @is_waiting_for_mail = false
+
   // A hint takes a search, so a key that's held down mustn't start one for each repeat.
   if @notice is some(:hint(_)) { return }
   if @game.outcome() != :delivered { @notice = :hint(hint.of(@game)) }
@@ -92,11 +97,14 @@ pub fn App.play(edit self, move: Move) {
   if @game.outcome() == :delivered { _ = @delivered.add(@level_index) }
 }
 
-// Waits turn after turn. It stops short of the mail at a lit post, which the player has to be shown
-// before it cuts. The forecast has already shown every gust.
+// Waits turn after turn. It pauses at a lit post, which the player has to be shown before it cuts,
+// and is then called again. The forecast has already shown every gust.
 pub fn App.wait_for_mail(edit self) {
   while @game.outcome() is none {
     @play(:wait)
-    if @game.has_lit_post() { return }
+    if @game.has_lit_post() {
+      @is_waiting_for_mail = true
+      return
+    }
   }
 }

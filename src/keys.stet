@@ -50,7 +50,8 @@ fn press_in_play(edit app: App, key: Key) {
   if direction_of(key) is some(toward) { return app.walk(toward) }
   match key {
     :char(' ' | '.') => app.play(:wait)
-    :char('f') => app.wait_for_mail()
+    // A key that's held down mustn't cut short the sight of a lit post.
+    :char('f') if not app.is_waiting_for_mail => app.wait_for_mail()
     :char('e') if app.game.outcome() is none => app.switch_to(:reaching)
     :char('u' | 'z') | :backspace => app.undo()
     :char('h') => app.ask_for_hint()

@@ -10,6 +10,9 @@ import ./legend
 
 const roll_time = 70ms
 
+// How long F shows a lit post. It outlasts the roll, and is still quicker than presses of Space.
+const post_time = 120ms
+
 const rules: List<(Text, Text)> = [
   (
     "Wind",
@@ -48,6 +51,10 @@ pub fn show(edit app: App) {
     :reading_rules => rules_page()
     :choosing(index) => levels_page(app, index)
   })
+
+  if app.is_waiting_for_mail and is_map_shown and ui.after("post {app.game.past.size}", post_time) {
+    app.wait_for_mail()
+  }
 
   keys.listen(edit app, is_map_shown)
 }

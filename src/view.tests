@@ -726,9 +726,119 @@ test "F plays no turn in a window that's too small for the level" {
   expect render_settled(edit session, edit app).contains("mail in 16 turns")
 }
 
-test "F doesn't play past a post that hasn't been shown lit" {
-  expect not screen_after(9, "").contains(art.lit_post.bottom)
-  expect screen_after(9, "f").contains(art.lit_post.bottom)
+// If the keeper stands still in this level, its post lights up after 8 turns, and cuts on the next.
+const anchor_chain = 9
+
+// Lets enough time pass for F to pause before each wind that's left.
+fn render_at_rest(edit session: ui.Session, edit app: App) -> Text {
+  for _ in 0..=app.game.winds.size {
+    _ = render(edit session, edit app)
+    session.advance(post_time)
+  }
+
+  render(edit session, edit app)
+}
+
+fn pause_at_post(edit session: ui.Session, edit app: App) {
+  app.open(anchor_chain)
+  expect not render(edit session, edit app).contains(art.lit_post.bottom)
+  session.send_keys("f")
+  expect render(edit session, edit app).contains(art.lit_post.bottom) and app.game.past.size == 8
+}
+
+test "F shows a lit post for a moment, even if it's pressed again, and then goes on to the mail" {
+  var app = App.new(), session = ui.Session.new((80, 24))
+  pause_at_post(edit session, edit app)
+  session.send_keys(each("", "ff", "x", "\r"))
+  session.advance(post_time - 1ms)
+  expect status_line(render(edit session, edit app)).starts_with("The lit post will cut")
+  session.advance(1ms)
+  expect render(edit session, edit app).contains("The mail is here.")
+}
+
+test "a key in F's pause does what it would after as many Spaces, and F goes no further" {
+  var app = App.new(), session = ui.Session.new((80, 24))
+  pause_at_post(edit session, edit app)
+  typed = each(" ", "a", "e", "u", "r", "h", "l", "ll", "? ")
+  session.send_keys(typed)
+  screen = render_at_rest(edit session, edit app)
+  expect (app, screen) == after(anchor_chain, " ".repeat(8) + typed)
+}
+
+test "F reaches the mail, even if it's undone and pressed again as its pause ends" {
+  var app = App.new(), session = ui.Session.new((80, 24))
+  pause_at_post(edit session, edit app)
+  session.advance(each(post_time / 2, post_time))
+  session.send_keys(each("uf", "rf"))
+  expect render_at_rest(edit session, edit app).contains("The mail is here.")
+}
+
+test "F plays no turn while the window is too small, and shows the post again before it goes on" {
+  var app = App.new(), session = ui.Session.new((80, 24))
+  pause_at_post(edit session, edit app)
+  session.resize((80, 12))
+  expect render_at_rest(edit session, edit app).contains("Make the window larger.")
+  session.resize((80, 24))
+  expect render_settled(edit session, edit app).contains(art.lit_post.bottom)
+  expect app.game.past.size == 8
+  expect render_at_rest(edit session, edit app).contains("The mail is here.")
+}
+
+// Presses F after a few random moves, and follows it frame by frame with presses of Space.
+fn compare_f_with_spaces(take start: App, edit rng: random.Rng) {
+  for _ in 0..rng.below(4) { start.play(every_move[rng.below(every_move.size)]) }
+  if start.game.outcome() is not none { start.undo() }
+  var app = copy start, session = ui.Session.new((80, 40))
+  var by_hand = copy start, hand_session = ui.Session.new((80, 40))
+  var screen = render(edit session, edit app)
+  session.send_keys("f")
+  while app.game.outcome() is none {
+    shown_turn = app.game.past.size
+    was_lit = screen.contains(art.lit_post.bottom)
+    screen = render(edit session, edit app)
+    expect app.game.past.size > shown_turn
+    for turn in shown_turn..app.game.past.size {
+      hand_session.send_keys(" ")
+      _ = render(edit hand_session, edit by_hand)
+      if has_just_broken(by_hand.game) and not app.game.winds[turn].is_gust {
+        expect was_lit and turn == shown_turn
+      }
+    }
+
+    expect app.game == by_hand.game
+    session.advance(post_time)
+  }
+
+  expect app == by_hand
+}
+
+test "in the twelve, F ends where Spaces would, and no post cuts unless it's lit on the screen" (
+  index: LevelIndex,
+  seed: u64,
+) {
+  var app = App.new(), rng = random.new(seed)
+  app.open(index)
+  compare_f_with_spaces(app, edit rng)
+}
+
+// Its post cuts the long clump on turn after turn, since the parts hook again as they slide by.
+const sawmill = """
+  level: Sawmill
+  winds: sssssnnnnn
+  ..###.o..
+  ..#D#.o..
+  ...O..o..
+  K.....oo.
+  .........
+  .......!.
+  .........
+  .........
+  """
+
+test "in a file's level, F shows a post before each of its cuts" (seed: u64) {
+  var app = app_for(sawmill), rng = random.new(seed)
+  app.open(0)
+  compare_f_with_spaces(app, edit rng)
 }
 
 test "the rules tell of F, and still fit" {

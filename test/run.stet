@@ -1,4 +1,4 @@
-// Plays every level of the built program, PROGRAM, on a terminal of its own, and then quits.
+// Plays every level of the built program, PROGRAM, on a terminal of its own, tries F, and quits.
 import settings
 import ./player { Player }
 
@@ -30,5 +30,11 @@ fn main() {
   }
 
   player.wait_for("last stop")
+
+  // In level 10, F has to pause at a post and then go on by itself.
+  player.press("lww\r")
+  player.wait_for("mail in 11 turns")
+  player.press("f")
+  player.wait_for("the mail rides on")
   player.quit()
 }
