@@ -98,6 +98,12 @@ These hold for any map and any forecast, for each turn that finishes. They're ab
 - A refused move changes nothing in the game, and undo restores the position before the last turn.
 - A level is won exactly when the last wind has blown and no weed is in the doorway.
 
+These are about what F and U ask of the game. That the keys ask for it, and that F goes on after a pause, are only tested.
+
+- F leaves the game, and the marks in the list, exactly where as many single waits would. Once the mail has come, it changes nothing.
+- F waits until the mail comes or a post is lit, and no further. So a post can cut only on its first turn, or the first after a pause.
+- Each wait is a turn of its own, and U takes back just the last turn.
+
 Checks and hints come from a search, which plays by a second, faster copy of the rules. These are proved by that copy's rules, for each search that finishes. That the copy agrees with the game is only tested.
 
 - A level is said not to be winnable only if no moves win it.
@@ -120,6 +126,7 @@ These are by the game's own rules.
 - That the screen shows the game. Tests read it back, and compare each cell's picture, the lit posts and the arrows with the position, on random maps and through random play of the twelve. They check the forecast and the status line on every turn too. The weeds' colors, the legend and the picture of a roll have only examples.
 - That a window from 23 by 1 to 80 by 24 shows either the whole map and forecast, or that it's too small. This is tried on the first and last of the twelve.
 - That a key changes the game only while the map is on the screen, and that a gust or a lit post is showing before a clump breaks, even while weeds are rolling. These are tried by random play.
+- That F reaches the mail, and that a post is on the screen, lit, before it cuts. F is followed frame by frame beside presses of Space, from random positions in the twelve and in one file's level. Keys and resizing during its pause have only examples.
 - That no character is drawn in the color of its background, with 16 colors or 256. This is tried on random maps and on each page.
 - That no weed in the twelve goes more than one cell beyond the edge, so that all are in sight at 80 by 24. This is tried in every position of each.
 - That each key makes the right move, and that a refusal gives the right reason.

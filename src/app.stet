@@ -1,9 +1,10 @@
 // The player's sitting: which level is open, and what they can do to it. This knows nothing about
 // keys or the screen.
-import ./game { Game }
+import ./game { Game, Turn }
 import ./grid { Direction, Margins }
 import ./hint { Hint }
 import ./level { Level }
+import ./preview
 import ./route { Route }
 import ./yard { Move, Refusal }
 
@@ -66,6 +67,14 @@ pub fn App.advance(edit self) {
 }
 
 pub fn App.undo(edit self) {
+  // It takes back just the last turn, however that was played, and F doesn't play it again.
+  spec past = old @game.past
+  claim if past.last() is some(turn) {
+    identical(@game.yard, turn.before) and identical(@game.past, past[..past.size - 1])
+  }
+
+  claim not @is_waiting_for_mail
+
   @game.undo()
   @switch_to(:playing)
 }
@@ -86,6 +95,10 @@ pub fn App.walk(edit self, toward: Direction) {
 }
 
 pub fn App.play(edit self, move: Move) {
+  claim if (old @game).outcome() is none and (old @game).yard.allows(move) {
+    identical(@game.past, old @game.past + [Turn { before: old @game.yard, move }])
+  }
+
   @switch_to(:playing)
   if @game.outcome() is not none { return }
   @game.play(move) catch refusal {
@@ -100,11 +113,46 @@ pub fn App.play(edit self, move: Move) {
 // Waits turn after turn. It pauses at a lit post, which the player has to be shown before it cuts,
 // and is then called again. The forecast has already shown every gust.
 pub fn App.wait_for_mail(edit self) {
+  spec played = old @game.past.size
+  claim if (old @game).outcome() is not none { identical(self, old self) }
+  claim if (old @game).outcome() is none {
+    @game.past.size > played and @is_waiting_for_mail == (@game.outcome() is none)
+  }
+
+  // It does just what as many single waits would, to the game and to the list's marks.
+  claim if after_waits(old self, @game.past.size - played) returns by_hand {
+    identical(@game, by_hand.game) and identical(@delivered, by_hand.delivered)
+  }
+
+  // It pauses only at a lit post, and no turn after its first is played with a post lit.
+  claim if @game.outcome() is none { @game.has_lit_post() }
+  claim every turn in played + 1..@game.past.size {
+    preview.of(@game.past[turn].before, @game.winds[turn]).tearing.is_empty()
+  }
+
   while @game.outcome() is none {
+    invariant @game.past.size >= played
+    invariant identical(self, after_waits(old self, @game.past.size - played))
+    invariant if @game.past.size > played { not @is_waiting_for_mail and not @game.has_lit_post() }
+    invariant every turn in played + 1..@game.past.size {
+      preview.of(@game.past[turn].before, @game.winds[turn]).tearing.is_empty()
+    }
+
     @play(:wait)
     if @game.has_lit_post() {
       @is_waiting_for_mail = true
       return
     }
   }
+}
+
+// Where so many presses of Space lead.
+spec fn after_waits(app: App, turns: Int) -> App {
+  if turns <= 0 { app } else { after_wait(after_waits(app, turns - 1)) }
+}
+
+// A claim can't make a call that edits its argument.
+fn after_wait(take app: App) -> App {
+  app.play(:wait)
+  app
 }

@@ -40,6 +40,10 @@ pub fn Game.preview(self) -> Preview? {
 }
 
 pub fn Game.has_lit_post(self) -> Bool {
+  claim if @preview() is some(shown) and shown.cutting_posts(@yard) returns lit {
+    result == not lit.is_empty()
+  }
+
   @preview() is some(shown) and not shown.tearing.is_empty()
 }
 
