@@ -115,6 +115,7 @@ pub proof fn every_break_is_shown(yard: Yard, ground: Ground, next: Wind) {
 
     // Nor does it snag another.
     prove every weed in now { was.has(weed) } by {
+      // This is the same argument, with her move taken back.
       wind.stays_snagged(ground, yard.ground, yard.weeds, next.toward, weed)
     }
 
