@@ -85,39 +85,38 @@ A level gets the first of these verdicts that applies. The check exits with 0 if
 A file is played only if every level is ok, so it's checked first, which can take a fifth of a second for each of the largest levels. A level needs a window with room for its map, and for every cell beyond the edge that any play takes a weed to. A cell takes 4 columns and 2 rows, and the rest of the screen takes 2 columns and 6 rows, or more rows if a line wraps.
 
 ## What's proved
-These hold for any map and any forecast, for each turn that finishes. They're about the game and its preview, and stop short of the keys and the screen.
+The proofs stop short of the keys, the screen and the reading of files, which are only tested. They cover every turn and search that finishes, but don't show that it will finish.
+
+**The game,** on any map and with any winds. The preview is what the game works out about the next wind, for the screen to draw.
 
 - No weed disappears unless its whole clump is beyond the map's edge, and then it does. None appears from nowhere.
 - A wind rolls each weed exactly one cell downwind, unless it's held: by something in its way, or through a chain of weeds that ends at one that's stopped. Only sand, the doorway and an open gate let a weed in.
-- Two weeds that touch are parted only by a gust, or by a post that one of them is lined up against. The preview picks out that post before the keeper moves, whatever she then does. It picks out only posts that have snagged part of a clump.
+- Two weeds that touch are parted only by a gust, or by a post that one of them is lined up against. The preview lights that post before the keeper moves, whatever she then does. It lights only posts that have caught part of a clump.
 - The preview lists exactly the weeds that will roll if she waits.
 - A weed never shares a cell with another weed, the keeper or anything solid.
-- The keeper may always wait. She may step to a cell beside her just if it's sand, doorway or an open gate, with no weed. She may use a cell beside her just if it has no weed, and has a gate or a panel, or is sand and she's carrying a panel.
-- A turn makes the move that it's given before the wind blows, and nothing else changes the map. She can't jump, move a weed, a post or the doorway, make or remove a gate, or lose a panel.
+- The keeper may always wait. She may step onto sand, the doorway or an open gate, and may swing a gate, lift a panel, or set one that she's carrying on sand. The cell has to be beside her and free of weeds. Any other move is refused.
+- The keeper makes her move before the wind blows, and nothing else changes the map. She can't jump, move a weed, a post or the doorway, make or remove a gate, or lose a panel.
 - Playing and undoing never change the winds. The forecast is the winds that are left, and each turn blows its first.
 - A refused move changes nothing in the game, and undo restores the position before the last turn.
 - A level is won exactly when the last wind has blown and no weed is in the doorway.
 
-These are about what F and U ask of the game. That the keys ask for it, and that F goes on after a pause, are only tested.
+**F and U.**
 
 - F leaves the game, and the marks in the list, exactly where as many single waits would. Once the mail has come, it changes nothing.
-- F waits until the mail comes or a post is lit, and no further. So a post can cut only on its first turn, or the first after a pause.
+- F plays at least one wait, and then keeps waiting until the mail comes or a post is lit, where it pauses. That the pause lasts long enough to see, and that F then goes on, are only tested.
 - Each wait is a turn of its own, and U takes back just the last turn.
 
-Checks and hints come from a search, which plays by a second, faster copy of the rules. These are proved by that copy's rules, for each search that finishes. That the copy agrees with the game is only tested.
+**Checks and hints.** These rely on two things that are only tested: a second, faster copy of the rules, which is used to search for wins, and a replay of moves in the game, which says whether they win.
 
-- A level is said not to be winnable only if no moves win it.
+- A level gets `can't be won` only if no moves win it.
+- A level gets `won by standing still` exactly if waiting on every turn wins it.
+- A file's levels are accepted for play exactly if the check calls all of them `ok`. That it says `too large to check` only of a level with over 200,000 positions is only tested.
 - A hint says to undo only if no win is left. Undoing that many turns leaves a win, and undoing fewer doesn't.
-- No win has fewer turns that aren't waits than the one that a hint begins.
-
-These are by the game's own rules.
-
-- A level is said to be won by standing still exactly if it is.
-- A file's levels are accepted for play exactly if all of them are ok.
-- The moves of a level that's ok do win it, and the move that a hint names begins a win. This is checked on every call, by playing the win in the game.
+- A hint's move begins a win with the fewest turns that aren't waits, and the moves after `ok` win the level. That these moves win in the game itself is checked on every call, by replaying them.
 
 ## What's only tested
 - That the search's copy of the rules does what the game does. Every move is compared through random games, and random play on maps up to the largest.
+- That the replay says rightly whether moves win, and that the hint on the screen is for the position that you're in.
 - That ties between hints go in the right order, that positions are counted rightly, and that the room which a level needs beyond the edge is measured rightly. The search is compared with a slow solver that plays the game itself, on the twelve and on small random levels.
 - That a route file is read correctly and its faults are blamed on the right lines, and what the program prints and exits with. The example above is checked too.
 - That every weed of a file's level is on the screen whenever it can be played. This is tried by random play of random levels, in windows about as small as they allow.
