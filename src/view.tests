@@ -30,6 +30,18 @@ fn render_settled(edit session: ui.Session, edit app: App) -> Text {
   render(edit session, edit app)
 }
 
+// Lets time pass as the event loop does, with a frame at each timer, and returns the last screen.
+fn render_for(edit session: ui.Session, edit app: App, time: Duration) -> Text {
+  var remaining = time
+  loop {
+    screen = render(edit session, edit app)
+    if remaining == 0ms { return screen }
+    step = min(session.next_timeout() else remaining, remaining)
+    session.advance(step)
+    remaining -= step
+  }
+}
+
 // Opens a level, types the keys, and returns the state and the screen.
 fn after(index: LevelIndex, typed: Str) -> (App, Text) {
   var app = App.new(), session = ui.Session.new((80, 24))
@@ -782,6 +794,41 @@ test "F plays no turn while the window is too small, and shows the post again be
   expect render_settled(edit session, edit app).contains(art.lit_post.bottom)
   expect app.game.past.size == 8
   expect render_at_rest(edit session, edit app).contains("The mail is here.")
+}
+
+// Checks that the post stays lit for 0.12 s, and that the mail then comes with no further key.
+fn expect_pause_then_mail(edit session: ui.Session, edit app: App, forecast: Str) {
+  screen = render_for(edit session, edit app, 119ms)
+  expect screen.contains(forecast) and screen.contains("The lit post will cut")
+  expect screen.contains(art.lit_post.bottom)
+  expect render_for(edit session, edit app, 2ms).contains("The mail is here.")
+}
+
+const slow: [u8] = embed "../test/slow.txt"
+
+test "F's pause is whole, however long the keys that came with it took" {
+  set_time_limit(120s)  // The level is checked, and its hint is slow.
+  (typed, time_taken) = each(("hf", 200ms), ("f", 0ms))
+  var app = app_for(slow.utf8_lossy()), session = ui.Session.new((120, 60))
+  session.send_keys(" {typed}")
+  _ = render(edit session, edit app)
+
+  // The frame is on the screen only once its keys have been played.
+  session.advance(time_taken)
+  expect_pause_then_mail(edit session, edit app, "mail in 10 turns")
+}
+
+test "F pauses before its first turn at a post that has just lit up, but not at one I've seen" {
+  var app = App.new(), session = ui.Session.new((80, 24))
+  app.open(anchor_chain)
+  session.send_keys(" ".repeat(7))
+  _ = render_for(edit session, edit app, 1s)
+  session.send_keys(" f")
+  expect_pause_then_mail(edit session, edit app, "mail in 3 turns")
+  session.send_keys("uuu")
+  expect render_for(edit session, edit app, 1s).contains(art.lit_post.bottom)
+  session.send_keys("f")
+  expect render(edit session, edit app).contains("The mail is here.")
 }
 
 // Presses F after a few random moves, and follows it frame by frame with presses of Space.
