@@ -888,6 +888,72 @@ test "in a file's level, F shows a post before each of its cuts" (seed: u64) {
   compare_f_with_spaces(app, edit rng)
 }
 
+// A player who notes how long the position on the screen has been there with a post lit.
+type Watcher { session: ui.Session, app: App, shown: Game, is_lit: Bool, lit_for: Duration }
+
+// Plays the keys, which takes some time, and only then puts the new frame on the screen.
+fn Watcher.play(edit self, typed: Str, time_taken: Duration) {
+  @session.send_keys(typed, uses_alt: false)
+  screen = render(edit @session, edit @app)
+  @wait(time_taken)
+  if @app.game != @shown { (@shown, @lit_for) = (@app.game, 0ms) }
+  @is_lit = screen.contains(art.lit_post.bottom)
+}
+
+fn Watcher.wait(edit self, time: Duration) {
+  @session.advance(time)
+  if @is_lit { @lit_for += time }
+}
+
+// The game as it would be after these keys, and any timers that are due.
+fn Watcher.game_after(self, typed: Str) -> Game {
+  var twin = copy self
+  twin.play(typed, 0ms)
+  twin.app.game
+}
+
+// Checks the turns by which F has got from one game to the other.
+fn Watcher.expect_posts_seen(self, from: Game, to: Game) {
+  var game = copy from
+  for _ in from.past.size..to.past.size {
+    if game.has_lit_post() { expect game == @shown and @lit_for >= 120ms }
+    game.play(:wait)
+  }
+}
+
+test "whatever keys come with F, and however slowly, it plays no lit post that I haven't seen" (
+  seed: u64,
+) {
+  set_time_limit(120s)
+  keys = [" ", " ", " ", "a", "d", "e", "u", "u", "r", "h", "l", "ll", "?", "x", "\x1b"]
+  times = [0ms, 0ms, 1ms, 60ms, 119ms, 200ms]
+  var rng = random.new(seed), app = if rng.below(2) == 0 { app_for(sawmill) } else { App.new() }
+  app.open(if app.route.has(anchor_chain) { [7, anchor_chain][rng.below(2)] } else { 0 })
+  var watcher = Watcher {
+    session: ui.Session.new((80, 40)),
+    app,
+    shown: app.game,
+    is_lit: false,
+    lit_for: 0ms,
+  }
+
+  for _ in 0..40 {
+    if rng.below(8) == 0 { watcher.session.resize((80, [12, 40, 41][rng.below(3)])) }
+    watcher.expect_posts_seen(watcher.app.game, watcher.game_after(""))
+    var typed = ""
+    if rng.below(2) == 0 {
+      for _ in 0..rng.below(4) { typed.add(keys[rng.below(keys.size)]) }
+      if rng.below(3) > 0 {
+        watcher.expect_posts_seen(watcher.game_after(typed), watcher.game_after("{typed}f"))
+        typed.add("f")
+      }
+    }
+
+    watcher.play(typed, times[rng.below(times.size)])
+    watcher.wait(times[rng.below(times.size)])
+  }
+}
+
 test "the rules tell of F, and still fit" {
   var app = App.new(), session = ui.Session.new((80, each(23, 24)))
   screen = render(edit session, edit app)
