@@ -28,7 +28,7 @@ The top of the screen lists every wind that's left before the mail. Arrows on th
 | Enter | Go on, after a win |
 | L, `?`, Q | List the levels, read the rules, quit |
 
-F pauses for a moment at each lit post, so that you see it before it cuts. If you move, undo, ask for a hint or leave the map in that moment, F goes no further.
+F pauses at each lit post until it has been on the screen for 0.12 s, so that you see it before it cuts. If you've already had that long, F goes on at once. If you move, undo, ask for a hint or leave the map during a pause, F goes no further.
 
 To win the first level, press any key to leave the rules, and then Space, Up, Right, Space.
 
@@ -103,7 +103,7 @@ The proofs stop short of the keys, the screen and the reading of files, which ar
 **F and U.**
 
 - F leaves the game, and the marks in the list, exactly where as many single waits would. Once the mail has come, it changes nothing.
-- F plays at least one wait, and then keeps waiting until the mail comes or a post is lit, where it pauses. That the pause lasts long enough to see, and that F then goes on, are only tested.
+- F keeps waiting until the mail comes or a post is lit, where it pauses. It plays a turn with a post lit only if that's the turn that it starts or goes on from, and the screen reports that you've seen the post. That the report is true, and that F goes on after a pause, are only tested.
 - Each wait is a turn of its own, and U takes back just the last turn.
 
 **Checks and hints.** These rely on two things that are only tested: a second, faster copy of the rules, which is used to search for wins, and a replay of moves in the game, which says whether they win.
@@ -125,7 +125,8 @@ The proofs stop short of the keys, the screen and the reading of files, which ar
 - That the screen shows the game. Tests read it back, and compare each cell's picture, the lit posts and the arrows with the position, on random maps and through random play of the twelve. They check the forecast and the status line on every turn too. The weeds' colors, the legend and the picture of a roll have only examples.
 - That a window from 23 by 1 to 80 by 24 shows either the whole map and forecast, or that it's too small. This is tried on the first and last of the twelve.
 - That a key changes the game only while the map is on the screen, and that a gust or a lit post is showing before a clump breaks, even while weeds are rolling. These are tried by random play.
-- That F reaches the mail, and that a post is on the screen, lit, before it cuts. F is followed frame by frame beside presses of Space, from random positions in the twelve and in one file's level. Keys and resizing during its pause have only examples.
+- That F reaches the mail, and that a post is on the screen, lit, before it cuts. F is followed frame by frame beside presses of Space, from random positions in the twelve and in one file's level. What keys do during its pause has only examples.
+- That F plays no turn with a post lit until that position has been on the screen for 0.12 s. This is tried with random bursts of keys, slow frames, other pages and resizing, and a script times one pause in the built program.
 - That no character is drawn in the color of its background, with 16 colors or 256. This is tried on random maps and on each page.
 - That no weed in the twelve goes more than one cell beyond the edge, so that all are in sight at 80 by 24. This is tried in every position of each.
 - That each key makes the right move, and that a refusal gives the right reason.

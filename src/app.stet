@@ -111,12 +111,18 @@ pub fn App.play(edit self, move: Move) {
 }
 
 // Waits turn after turn. It pauses at a lit post, which the player has to be shown before it cuts,
-// and is then called again. The forecast has already shown every gust.
-pub fn App.wait_for_mail(edit self) {
+// and is then called again. The forecast has already shown every gust. `is_seen` says whether the
+// player has had time to see the position that it starts from.
+pub fn App.wait_for_mail(edit self, is_seen: Bool) {
   spec played = old @game.past.size
   claim if (old @game).outcome() is not none { identical(self, old self) }
   claim if (old @game).outcome() is none {
-    @game.past.size > played and @is_waiting_for_mail == (@game.outcome() is none)
+    @game.past.size >= played and @is_waiting_for_mail == (@game.outcome() is none)
+  }
+
+  // It plays its first turn unless a post is lit that hasn't been seen.
+  claim if (old @game).outcome() is none {
+    (@game.past.size > played) == (is_seen or not (old @game).has_lit_post())
   }
 
   // It does just what as many single waits would, to the game and to the list's marks.
@@ -128,6 +134,12 @@ pub fn App.wait_for_mail(edit self) {
   claim if @game.outcome() is none { @game.has_lit_post() }
   claim every turn in played + 1..@game.past.size {
     preview.of(@game.past[turn].before, @game.winds[turn]).tearing.is_empty()
+  }
+
+  if @game.has_lit_post() and not is_seen {
+    @notice = none
+    @is_waiting_for_mail = true
+    return
   }
 
   while @game.outcome() is none {

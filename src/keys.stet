@@ -22,20 +22,20 @@ fn key_of(event: Event) -> Key? {
   }
 }
 
-pub fn listen(edit app: App, is_map_shown: Bool) {
+pub fn listen(edit app: App, is_map_shown: Bool, is_seen: Bool) {
   ui.intercept_keys(event => {
     key = key_of(event) else return false
-    press(edit app, key, is_map_shown)
+    press(edit app, key, is_map_shown, is_seen)
     true
   })
 }
 
-fn press(edit app: App, key: Key, is_map_shown: Bool) {
+fn press(edit app: App, key: Key, is_map_shown: Bool, is_seen: Bool) {
   if key == :char('q') { return ui.quit() }
   match app.mode {
     // The game waits while the player can't see it, but they can still leave for another page.
     :playing | :reaching if not is_map_shown and key is not :char('l' | '?') => {}
-    :playing => press_in_play(edit app, key)
+    :playing => press_in_play(edit app, key, is_seen)
     :reading_rules => app.switch_to(:playing)
     :choosing(index) => press_in_list(edit app, key, index)
     :reaching => if direction_of(key) is some(toward) {
@@ -46,12 +46,11 @@ fn press(edit app: App, key: Key, is_map_shown: Bool) {
   }
 }
 
-fn press_in_play(edit app: App, key: Key) {
+fn press_in_play(edit app: App, key: Key, is_seen: Bool) {
   if direction_of(key) is some(toward) { return app.walk(toward) }
   match key {
     :char(' ' | '.') => app.play(:wait)
-    // A key that's held down mustn't cut short the sight of a lit post.
-    :char('f') if not app.is_waiting_for_mail => app.wait_for_mail()
+    :char('f') => app.wait_for_mail(is_seen)
     :char('e') if app.game.outcome() is none => app.switch_to(:reaching)
     :char('u' | 'z') | :backspace => app.undo()
     :char('h') => app.ask_for_hint()

@@ -7,11 +7,9 @@ import ./board
 import ./game { Game }
 import ./keys
 import ./legend
+import ./sight
 
 const roll_time = 70ms
-
-// How long F shows a lit post. It outlasts the roll, and is still quicker than presses of Space.
-const post_time = 120ms
 
 const rules: List<(Text, Text)> = [
   (
@@ -52,12 +50,16 @@ pub fn show(edit app: App) {
     :choosing(index) => levels_page(app, index)
   })
 
-  if app.is_waiting_for_mail and is_map_shown and ui.after("post {app.game.past.size}", post_time) {
-    app.wait_for_mail()
+  is_seen = sight.is_seen(position_name(app), is_map_shown)
+  if app.is_waiting_for_mail and is_map_shown and is_seen and ui.after("go on", 0ms) {
+    app.wait_for_mail(is_seen)
   }
 
-  keys.listen(edit app, is_map_shown)
+  keys.listen(edit app, is_map_shown, is_seen)
 }
+
+// No two positions have the same name.
+fn position_name(app: App) -> Text { "{app.level_index} {app.game.past.map(turn => turn.move)}" }
 
 fn rules_page() {
   ui.column(height: :fill, gap: 1, padding: (2, 1), () => {

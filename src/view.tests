@@ -10,6 +10,7 @@ import ./route { Route }
 import ./route_file
 import ./samples { long_tail, porch }
 import ./screen as reader
+import ./sight { time_to_see }
 import ./solutions { LevelIndex, winning_moves }
 import ./verdict
 import ./wind { Wind }
@@ -743,26 +744,23 @@ const anchor_chain = 9
 
 // Lets enough time pass for F to pause before each wind that's left.
 fn render_at_rest(edit session: ui.Session, edit app: App) -> Text {
-  for _ in 0..=app.game.winds.size {
-    _ = render(edit session, edit app)
-    session.advance(post_time)
-  }
-
-  render(edit session, edit app)
+  render_for(edit session, edit app, time_to_see * (app.game.winds.size + 1))
 }
 
-fn pause_at_post(edit session: ui.Session, edit app: App) {
+// After 8 Spaces, the pause comes before F's first turn.
+fn pause_at_post(edit session: ui.Session, edit app: App, spaces: Size = 0) {
   app.open(anchor_chain)
   expect not render(edit session, edit app).contains(art.lit_post.bottom)
-  session.send_keys("f")
+  session.send_keys("{" ".repeat(spaces)}f")
   expect render(edit session, edit app).contains(art.lit_post.bottom) and app.game.past.size == 8
+  _ = render_for(edit session, edit app, 1ms)  // The pause counts from the next frame.
 }
 
 test "F shows a lit post for a moment, even if it's pressed again, and then goes on to the mail" {
   var app = App.new(), session = ui.Session.new((80, 24))
-  pause_at_post(edit session, edit app)
+  pause_at_post(edit session, edit app, each(0, 8))
   session.send_keys(each("", "ff", "x", "\r"))
-  session.advance(post_time - 1ms)
+  session.advance(time_to_see - 1ms)
   expect status_line(render(edit session, edit app)).starts_with("The lit post will cut")
   session.advance(1ms)
   expect render(edit session, edit app).contains("The mail is here.")
@@ -770,7 +768,7 @@ test "F shows a lit post for a moment, even if it's pressed again, and then goes
 
 test "a key in F's pause does what it would after as many Spaces, and F goes no further" {
   var app = App.new(), session = ui.Session.new((80, 24))
-  pause_at_post(edit session, edit app)
+  pause_at_post(edit session, edit app, each(0, 8))
   typed = each(" ", "a", "e", "u", "r", "h", "l", "ll", "? ")
   session.send_keys(typed)
   screen = render_at_rest(edit session, edit app)
@@ -780,7 +778,7 @@ test "a key in F's pause does what it would after as many Spaces, and F goes no 
 test "F reaches the mail, even if it's undone and pressed again as its pause ends" {
   var app = App.new(), session = ui.Session.new((80, 24))
   pause_at_post(edit session, edit app)
-  session.advance(each(post_time / 2, post_time))
+  session.advance(each(time_to_see / 2, time_to_see))
   session.send_keys(each("uf", "rf"))
   expect render_at_rest(edit session, edit app).contains("The mail is here.")
 }
@@ -831,13 +829,39 @@ test "F pauses before its first turn at a post that has just lit up, but not at 
   expect render(edit session, edit app).contains("The mail is here.")
 }
 
+test "F goes on at once from a post that I've seen, whatever I've looked at since" {
+  var app = App.new(), session = ui.Session.new((80, 24))
+  app.open(anchor_chain)
+  session.send_keys(" ".repeat(8))
+  _ = render_for(edit session, edit app, 121ms)
+  (earlier, with_f) = each(("h", ""), ("", "h"), ("e", "x"), ("l", "l"), ("?", " "), ("", "u "))
+  session.send_keys(earlier)
+  _ = render(edit session, edit app)
+  session.send_keys("{with_f}f")
+  expect render(edit session, edit app).contains("The mail is here.")
+}
+
+test "time on another page, or with no room for the map, isn't time to see a post" {
+  var app = App.new(), session = ui.Session.new((80, 24))
+  app.open(anchor_chain)
+  session.send_keys(" ".repeat(8))
+  _ = render_for(edit session, edit app, each(0ms, 100ms))
+  (away, rows, back) = each(("l", 24, "l"), ("?", 24, " "), ("", 12, ""))
+  session.send_keys(away)
+  session.resize((80, rows))
+  _ = render_for(edit session, edit app, 1s)
+  session.resize((80, 24))
+  session.send_keys("{back}{each("", "h")}f")
+  expect_pause_then_mail(edit session, edit app, "mail in 3 turns")
+}
+
 // Presses F after a few random moves, and follows it frame by frame with presses of Space.
 fn compare_f_with_spaces(take start: App, edit rng: random.Rng) {
   for _ in 0..rng.below(4) { start.play(every_move[rng.below(every_move.size)]) }
   if start.game.outcome() is not none { start.undo() }
   var app = copy start, session = ui.Session.new((80, 40))
   var by_hand = copy start, hand_session = ui.Session.new((80, 40))
-  var screen = render(edit session, edit app)
+  var screen = render_for(edit session, edit app, 1s)
   session.send_keys("f")
   while app.game.outcome() is none {
     shown_turn = app.game.past.size
@@ -853,7 +877,8 @@ fn compare_f_with_spaces(take start: App, edit rng: random.Rng) {
     }
 
     expect app.game == by_hand.game
-    session.advance(post_time)
+    _ = render_for(edit session, edit app, 1ms)  // The pause counts from the next frame.
+    session.advance(time_to_see)
   }
 
   expect app == by_hand
@@ -898,6 +923,9 @@ fn Watcher.play(edit self, typed: Str, time_taken: Duration) {
   @wait(time_taken)
   if @app.game != @shown { (@shown, @lit_for) = (@app.game, 0ms) }
   @is_lit = screen.contains(art.lit_post.bottom)
+
+  // F is never left waiting for another key.
+  if @is_lit and @app.is_waiting_for_mail { expect @session.next_timeout() is not none }
 }
 
 fn Watcher.wait(edit self, time: Duration) {
