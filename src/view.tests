@@ -988,3 +988,34 @@ test "the rules tell of F, and still fit" {
   expect screen.words().list().join(" ").contains("F waits for the mail.")
   expect screen.contains("Each takes a turn.") and not screen.contains("…")
 }
+
+fn shows_map(screen: Str) -> Bool { screen.contains(art.keeper.bottom) }
+
+// Whether all of the text can be read, wherever its rows break.
+fn shows_whole(screen: Str, text: Str) -> Bool {
+  screen.words().list().join("").contains(text.words().list().join(""))
+}
+
+const wide_long_wait = """
+  level: Long Wait
+  winds: ssnnnnnnnnnnnnnn
+  ...###...
+  ...#D#...
+  ....O....
+  .K.......
+  .........
+  """
+
+test "a narrow window shows the whole of an ending and of a hint, with the map" {
+  (file, columns, turns) = each((wide_long_wait, 38, 16), (porch, 30, 4))
+  var app = app_for(file), session = ui.Session.new((columns, 24))
+  for (typed, message) in [
+    (" ", "Clear the doorway before the mail arrives."),
+    ("f", "The doorway is buried, and the mail rides on. U undoes, and R tries again."),
+    ("h", "Hint: this try can't be won. Undo {turns} turns."),
+  ] {
+    session.send_keys(typed)
+    screen = render_settled(edit session, edit app)
+    expect shows_map(screen) and shows_whole(screen, message)
+  }
+}
