@@ -1019,3 +1019,49 @@ test "a narrow window shows the whole of an ending and of a hint, with the map" 
     expect shows_map(screen) and shows_whole(screen, message)
   }
 }
+
+// Opens one of the twelve, a level of many winds, or a small one that may fit a very narrow window.
+fn open_any_level(edit rng: random.Rng) -> App {
+  var app = match rng.below(3) {
+    0 => App.new()
+    1 => app_for(wide_long_wait)
+    else => App.new(Route.checked([random_overhanging_level(edit rng)]))
+  }
+
+  app.open(rng.below(app.route.stops.size))
+  app
+}
+
+// A width from the least that the level's map needs to a little over 80.
+fn any_width(app: App, edit rng: random.Rng) -> Int {
+  least = board.size_of(app.game.yard.ground, app.margins()).0 + 2
+  least + rng.below(if rng.below(2) == 0 { 12 } else { max(84 - least, 1) })
+}
+
+fn render_in(size: (Int, Int), take app: App) -> Text {
+  var session = ui.Session.new(size)
+  render(edit session, edit app)
+}
+
+// The shortest window of this width that shows the map as the game stands.
+fn least_height(app: App, columns: Int) -> Int {
+  var rows = board.size_of(app.game.yard.ground, app.margins()).1
+  while not shows_map(render_in((columns, rows), app)) { rows += 1 }
+  rows
+}
+
+const keys_in_play: List<Text> = ["w", "a", "s", "d", " ", "f", "e", "e", "u", "r", "h", "h"]
+
+test "a window that shows the map shows all that a wide one has on its status line" (seed: u64) {
+  set_time_limit(120s)
+  var rng = random.new(seed), app = open_any_level(edit rng), wide = ui.Session.new((200, 60))
+  columns = any_width(app, edit rng)
+  least = least_height(app, columns)
+  for _ in 0..20 {
+    wide.send_keys(keys_in_play[rng.below(keys_in_play.size)])
+    message = render(edit wide, edit app).lines()[58]
+    screen = render_in((columns, least + rng.below(3)), app)
+    expect not message.is_blank()
+    if shows_map(screen) { expect shows_whole(screen, message) }
+  }
+}
