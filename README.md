@@ -124,6 +124,7 @@ The proofs stop short of the keys, the screen and the reading of files, which ar
 - That a hint comes within half a second. A script times one on a level of 197,594 positions, and another checks 50 such levels.
 - That the screen shows the game. Tests read it back, and compare each cell's picture, the lit posts and the arrows with the position, on random maps and through random play of the twelve. They check the forecast and the status line on every turn too. The weeds' colors, the legend and the picture of a roll have only examples.
 - That a window from 23 by 1 to 80 by 24 shows either the whole map and forecast, or that it's too small. This is tried on the first and last of the twelve.
+- That the message under the map is whole in any window that shows the map. This is tried by random play, in windows of every width that are about as short as they can be.
 - That a key changes the game only while the map is on the screen, and that a gust or a lit post is showing before a clump breaks, even while weeds are rolling. These are tried by random play.
 - That F reaches the mail, and that a post is on the screen, lit, before it cuts. F is followed frame by frame beside presses of Space, from random positions in the twelve and in one file's level. What keys do during its pause has only examples.
 - That F plays no turn with a post lit until that position has been on the screen for 0.12 s. This is tried with random bursts of keys, slow frames, other pages and resizing, and a script times one pause in the built program.

@@ -64,6 +64,11 @@ pub fn of(game: Game) -> Hint {
   panic("the level can't be won")
 }
 
+// Every hint that a level of this many turns could give.
+pub fn all(turns: Size) -> List<Hint> {
+  search.moves.map(move => Hint.play(move)) + List.filled_by(turns, at => Hint.undo(at + 1))
+}
+
 pub fn Hint.message(self) -> Text {
   match self {
     :play(:wait) => "Hint: wait."

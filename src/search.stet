@@ -12,7 +12,7 @@ const max_positions = 200_000
 pub data TooLarge {}
 
 // Of two moves that are as good, the earlier is chosen.
-const moves: List<Move> = [
+pub const moves: List<Move> = [
   :wait,
   :step(:north),
   :step(:east),

@@ -8,6 +8,7 @@ import ./game { Game }
 import ./keys
 import ./legend
 import ./sight
+import ./status
 
 const roll_time = 70ms
 
@@ -45,7 +46,7 @@ pub fn show(edit app: App) {
   if app.is_mid_roll and ui.after("roll {app.game.past.size}", roll_time) { app.settle() }
   var is_map_shown = false
   ui.column(height: :fill, padding: (1, 0), style: plain, () => match app.mode {
-    :playing | :reaching => is_map_shown = play_page(app)
+    :playing | :reaching => ui.with_size((columns, _) => is_map_shown = play_page(app, columns))
     :reading_rules => rules_page()
     :choosing(index) => levels_page(app, index)
   })
@@ -112,13 +113,12 @@ fn level_line(app: App, index: Size, is_selected: Bool) {
 }
 
 // Returns whether there was room for the map.
-fn play_page(app: App) -> Bool {
+fn play_page(app: App, columns: Size) -> Bool {
   title(app)
   forecast(app.game)
   is_map_shown = board_and_legend(app)
   ui.column(height: :fixed(2), () => ui.text(app.level().lesson, style: muted))
-  (message, style) = status(app)
-  ui.label(message, style: style)
+  steady_text([status.of(app)], status.every_message(app.game.winds.size), columns)
   key_line([
     ("←↑↓→", "step"),
     ("Space", "wait"),
@@ -133,6 +133,15 @@ fn play_page(app: App) -> Bool {
 
   is_map_shown
 }
+
+// Shows text that changes in play. It always takes the rows that the longest of its `forms` needs,
+// so that it's never cut short and never takes room from the map.
+fn steady_text(take runs: List<Run>, forms: [Text], columns: Size) {
+  rows = forms.map(form => rows_of(form, columns)).max() else panic("a text has a form")
+  ui.column(height: :fixed(rows), () => ui.styled_text(runs))
+}
+
+fn rows_of(text: Str, columns: Size) -> Size { tui.wrap([Run { text }], columns).size }
 
 fn title(app: App) {
   panels = app.game.yard.panels_in_hand
@@ -171,7 +180,7 @@ fn board_and_legend(app: App) -> Bool {
     fits = columns >= map_columns and rows >= map_rows
     if not fits {
       // It floats, because the lines above and below the map may have taken every row.
-      return ui.overlay(:center, () => ui.label("Make the window larger.", style: alarm))
+      return ui.overlay(:center, () => ui.text("Make the window larger.", style: alarm))
     }
 
     ui.canvas((edit frame) => draw_board(edit frame, app))
@@ -205,36 +214,6 @@ fn draw_board(edit frame: Frame, app: App) {
     board.draw_delivered(edit frame, game.yard, margins)
   } else {
     board.draw(edit frame, game.yard, game.preview(), margins)
-  }
-}
-
-fn status(app: App) -> (Text, Style) {
-  match app.notice {
-    some(:hint(hint)) => return (hint.message(), bright)
-    some(:refusal(refusal)) => return (refusal.message, bright)
-    none => {}
-  }
-
-  if app.mode is :reaching {
-    return ("Use which way? A direction swings a gate, or lifts or sets a panel.", bright)
-  }
-
-  if app.game.preview() is some(preview) {
-    if preview.wind.is_gust { return ("A gust is next! No hook will hold.", alarm) }
-    if not preview.tearing.is_empty() {
-      return ("The lit post will cut the clump if the rest of it can roll.", alarm)
-    }
-  }
-
-  match app.game.outcome() {
-    some(:delivered) if app.level_index == app.route.stops.size - 1 =>
-      ("Delivered! That was the last stop on the route.", good)
-    some(:delivered) => ("Delivered! Press Enter for the next stop.", good)
-    some(:buried) =>
-      ("The doorway is buried, and the mail rides on. U undoes, and R tries again.", alarm)
-    none if app.game.yard.is_doorway_clear() =>
-      ("The doorway is clear. Keep it so until the mail comes.", good)
-    none => ("Clear the doorway before the mail arrives.", plain)
   }
 }
 

@@ -1065,3 +1065,10 @@ test "a window that shows the map shows all that a wide one has on its status li
     if shows_map(screen) { expect shows_whole(screen, message) }
   }
 }
+
+test "a window too narrow for one row of its warning still shows all of it" {
+  var app = App.new()
+  app.open(0)
+  screen = render_in((each(8..23), 24), app)
+  expect ["Make", "the", "window", "larger."].all(word => screen.contains(word))
+}

@@ -1,0 +1,52 @@
+// The message under the map.
+import extra/tui { Run, Style }
+import ./app { App }
+import ./art { alarm, bright, good, plain }
+import ./hint
+import ./yard { Refusal }
+
+// What's said when there's no hint or refusal to show.
+table Remark | style: Style | text: Str {
+  which_way  | bright       | "Use which way? A direction swings a gate, or lifts or sets a panel."
+  gust       | alarm        | "A gust is next! No hook will hold."
+  lit_post   | alarm        | "The lit post will cut the clump if the rest of it can roll."
+  last_stop  | good         | "Delivered! That was the last stop on the route."
+  delivered  | good         | "Delivered! Press Enter for the next stop."
+  buried     | alarm        | "The doorway is buried, and the mail rides on. U undoes, and R tries again."
+  clear      | good         | "The doorway is clear. Keep it so until the mail comes."
+  blocked    | plain        | "Clear the doorway before the mail arrives."
+}
+
+pub fn of(app: App) -> Run {
+  match app.notice {
+    some(:hint(given)) => Run { text: given.message(), style: bright }
+    some(:refusal(refusal)) => Run { text: refusal.message, style: bright }
+    none => {
+      remark = remark_on(app)
+      Run { text: remark.text, style: remark.style }
+    }
+  }
+}
+
+// All that `of` can say in a level of this many turns. The screen keeps room for each.
+pub fn every_message(turns: Size) -> List<Text> {
+  hint.all(turns).map(given => given.message())
+    + Refusal.all.map(refusal => "{refusal.message}")
+    + Remark.all.map(remark => "{remark.text}")
+}
+
+fn remark_on(app: App) -> Remark {
+  if app.mode is :reaching { return :which_way }
+  if app.game.preview() is some(preview) {
+    if preview.wind.is_gust { return :gust }
+    if not preview.tearing.is_empty() { return :lit_post }
+  }
+
+  match app.game.outcome() {
+    some(:delivered) if app.level_index == app.route.stops.size - 1 => :last_stop
+    some(:delivered) => :delivered
+    some(:buried) => :buried
+    none if app.game.yard.is_doorway_clear() => :clear
+    none => :blocked
+  }
+}
