@@ -1072,3 +1072,50 @@ test "a window too narrow for one row of its warning still shows all of it" {
   screen = render_in((each(8..23), 24), app)
   expect ["Make", "the", "window", "larger."].all(word => screen.contains(word))
 }
+
+const borrowed = """
+  level: Borrowed
+  winds: ssnn
+  ..###..
+  ..#D#..
+  ...O...
+  PK.....
+  .......
+  .......
+  .......
+  .......
+  .......
+  """
+
+test "lifting a panel leaves the map and the count in sight, however wide the name" {
+  file = borrowed.replace("Borrowed", "郵".repeat(24))
+  screen = file_screen_after(file, left)
+  expect shows_map(screen) and screen.contains("carrying 1 panel")
+  expect screen.contains("mail in 3 turns")
+  expect file_screen_after(file, "{left}u").contains("mail in 4 turns")
+}
+
+test "at 50 columns, a level is in sight throughout, or not from the start" {
+  rows = each(12..=30)
+  var app = app_for(borrowed), session = ui.Session.new((50, rows))
+  session.send_keys(" ")
+  fits = shows_map(render(edit session, edit app))
+  expect fits or rows < 30
+  for key in [left, "f", "h", "r"] {
+    session.send_keys(key)
+    screen = render_settled(edit session, edit app)
+    expect (shows_map(screen), screen.contains("Make the window larger.")) == (fits, not fits)
+    if fits and key == left { expect screen.contains("carrying 1 panel") }
+  }
+}
+
+test "a window has room for a level once the mail has come just if it has at the start" {
+  size = (50, each(12..=30))
+  var app = app_for(wide_long_wait), session = ui.Session.new((80, 24))
+  app.open(0)
+  fits = shows_map(render_in(size, app))
+  session.send_keys("f")
+  expect render(edit session, edit app).contains("The mail is here.")
+  session.resize(size)
+  expect shows_map(render(edit session, edit app)) == fits
+}
