@@ -1020,12 +1020,23 @@ test "a narrow window shows the whole of an ending and of a hint, with the map" 
   }
 }
 
-// Opens one of the twelve, a level of many winds, or a small one that may fit a very narrow window.
+// Half of these are as long as a name may be.
+fn any_name(edit rng: random.Rng) -> Text {
+  symbols = ["郵", "Name of-", "郵a ", "🌵é\u{301}"][rng.below(4)].char_list()
+  var name = "M"
+  for _ in 0..min(rng.below(46), 23) { name.push_char(symbols[rng.below(symbols.size)]) }
+  name
+}
+
+// Opens one of the twelve, a level of many winds, one with a panel to lift, or a very small one.
 fn open_any_level(edit rng: random.Rng) -> App {
-  var app = match rng.below(3) {
+  var app = match rng.below(4) {
     0 => App.new()
     1 => app_for(wide_long_wait)
-    else => App.new(Route.checked([random_overhanging_level(edit rng)]))
+    2 => app_for(borrowed.replace("Borrowed", any_name(edit rng)))
+    else => App.new(Route.checked([
+      Level { ..random_overhanging_level(edit rng), name: any_name(edit rng) },
+    ]))
   }
 
   app.open(rng.below(app.route.stops.size))
@@ -1118,4 +1129,28 @@ test "a window has room for a level once the mail has come just if it has at the
   expect render(edit session, edit app).contains("The mail is here.")
   session.resize(size)
   expect shows_map(render(edit session, edit app)) == fits
+}
+
+test "however a level is played, it needs the same room, and shows its winds and panels" (
+  seed: u64,
+) {
+  set_time_limit(120s)
+  var rng = random.new(seed), app = open_any_level(edit rng)
+  columns = if rng.below(4) == 0 { 80 + rng.below(20) } else { any_width(app, edit rng) }
+  rows = least_height(app, columns)
+  if columns >= 80 {
+    expect rows == board.size_of(app.game.yard.ground, app.margins()).1 + 6
+  }
+
+  var session = ui.Session.new((columns, rows))
+  for _ in 0..20 {
+    session.send_keys(keys_in_play[rng.below(keys_in_play.size)])
+    screen = render_settled(edit session, edit app)
+    expect shows_map(screen) and not shows_map(render_in((columns, rows - 1), app))
+    expect_every_weed(screen, app.game)
+    expect shows_whole(screen, app.level().name) or columns >= 80
+    expect winds_shown(screen) == app.game.forecast()
+    panels = app.game.yard.panels_in_hand
+    if panels > 0 { expect shows_whole(screen, "carrying {panels} panel") }
+  }
 }
