@@ -82,7 +82,15 @@ A level gets the first of these verdicts that applies. The check exits with 0 if
 - `can't be won`
 - `ok`, and the moves that the hints would give: `.` waits, `nesw` step, and a capital is E and that direction. They're the win with the fewest turns that aren't waits.
 
-A file is played only if every level is ok, so it's checked first, which can take a fifth of a second for each of the largest levels. A level needs a window with room for its map, and for every cell beyond the edge that any play takes a weed to. A cell takes 4 columns and 2 rows, and the rest of the screen takes 2 columns and 6 rows, or more rows if a line wraps.
+A file is played only if every level is ok, so it's checked first, which can take a fifth of a second for each of the largest levels.
+
+## The room that a level needs
+It's the same from the first turn to the last. A cell takes 4 columns and 2 rows, and the window needs room for the map's cells. A file's level also needs room for every cell beyond the edge that any play takes a weed to.
+
+- At 80 columns or more, the rest of the screen takes 2 columns and 6 rows. A long name may end in an ellipsis, to leave room for the count of panels.
+- In a narrower window it takes 2 columns, and lines wrap. The lesson has 2 rows. The title, the forecast, the message and the keys each have the most rows that they could need in that level, as with every panel in hand.
+
+So Porch, above, fits 80 by 16, 50 by 18 or 30 by 22.
 
 ## What's proved
 The proofs stop short of the keys, the screen and the reading of files, which are only tested. They cover every turn and search that finishes, but don't show that it will finish.
@@ -125,6 +133,7 @@ The proofs stop short of the keys, the screen and the reading of files, which ar
 - That the screen shows the game. Tests read it back, and compare each cell's picture, the lit posts and the arrows with the position, on random maps and through random play of the twelve. They check the forecast and the status line on every turn too. The weeds' colors, the legend and the picture of a roll have only examples.
 - That a window from 23 by 1 to 80 by 24 shows either the whole map and forecast, or that it's too small. This is tried on the first and last of the twelve.
 - That the message under the map is whole in any window that shows the map. This is tried by random play, in windows of every width that are about as short as they can be.
+- That the room which a level needs never changes in play, and that the winds and the count of panels are always shown. This is tried the same way, with long and wide names.
 - That a key changes the game only while the map is on the screen, and that a gust or a lit post is showing before a clump breaks, even while weeds are rolling. These are tried by random play.
 - That F reaches the mail, and that a post is on the screen, lit, before it cuts. F is followed frame by frame beside presses of Space, from random positions in the twelve and in one file's level. What keys do during its pause has only examples.
 - That F plays no turn with a post lit until that position has been on the screen for 0.12 s. This is tried with random bursts of keys, slow frames, other pages and resizing, and a script times one pause in the built program.

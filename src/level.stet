@@ -1,7 +1,7 @@
 // A puzzle as it's written down. route_file.stet refuses a bad one, so here that's a bug.
 import ./game { Game }
 import ./grid { Direction }
-import ./ground
+import ./ground { Tile }
 import ./wind { Wind }
 import ./yard { Yard }
 
@@ -20,6 +20,11 @@ pub fn Level.start(self) -> Game {
   winds = @winds.char_list()
     .map(letter => Wind { toward: direction_of(letter), is_gust: letter is 'A'..='Z' })
   Game.new(Yard.new(map, weeds, @panels_in_hand), winds)
+}
+
+// The panels in hand and on the map, which are the most that the keeper can carry.
+pub fn Level.panel_count(self) -> Size {
+  @panels_in_hand + @drawing.char_list().count(symbol => symbol == Tile.panel.symbol)
 }
 
 fn direction_of(letter: Char) -> Direction {

@@ -9,8 +9,12 @@ import ./keys
 import ./legend
 import ./sight
 import ./status
+import ./wind { Wind }
 
 const roll_time = 70ms
+
+// What a window of 80 columns has inside its padding.
+const full_columns = 78
 
 const rules: List<(Text, Text)> = [
   (
@@ -112,13 +116,18 @@ fn level_line(app: App, index: Size, is_selected: Bool) {
   })
 }
 
-// Returns whether there was room for the map.
+// Returns whether there was room for the map. The rows that the other lines leave it depend only on
+// the level and the window.
 fn play_page(app: App, columns: Size) -> Bool {
-  title(app)
-  forecast(app.game)
+  (game, winds) = (app.game, app.game.winds)
+  titles = List.filled_by(app.level().panel_count() + 1, panels => title(app, panels, columns))
+  steady_text(titles[game.yard.panels_in_hand], titles, columns)
+  forecasts = List.filled_by(winds.size + 1, turn => forecast(winds[turn..]))
+  steady_text(forecast(game.forecast()), forecasts, columns)
   is_map_shown = board_and_legend(app)
   ui.column(height: :fixed(2), () => ui.text(app.level().lesson, style: muted))
-  steady_text([status.of(app)], status.every_message(app.game.winds.size), columns)
+  messages: List<List<Run>> = status.every_message(winds.size).map(text => [Run { text }])
+  steady_text([status.of(app)], messages, columns)
   key_line([
     ("←↑↓→", "step"),
     ("Space", "wait"),
@@ -136,30 +145,39 @@ fn play_page(app: App, columns: Size) -> Bool {
 
 // Shows text that changes in play. It always takes the rows that the longest of its `forms` needs,
 // so that it's never cut short and never takes room from the map.
-fn steady_text(take runs: List<Run>, forms: [Text], columns: Size) {
+fn steady_text(take runs: List<Run>, forms: [List<Run>], columns: Size) {
   rows = forms.map(form => rows_of(form, columns)).max() else panic("a text has a form")
   ui.column(height: :fixed(rows), () => ui.styled_text(runs))
 }
 
-fn rows_of(text: Str, columns: Size) -> Size { tui.wrap([Run { text }], columns).size }
+fn rows_of(runs: [Run], columns: Size) -> Size { tui.wrap(runs, columns).size }
 
-fn title(app: App) {
-  panels = app.game.yard.panels_in_hand
-  ui.styled_text([
+// In a window of full width, the name gives way so that the title has one row. In a narrower one
+// the title wraps, with the count of panels kept together.
+fn title(app: App, panels: Size, columns: Size) -> List<Run> {
+  heading: List<Run> = [
     Run { text: "TUMBLEWEED DELIVERY", style: bright },
     Run { text: "   {app.level_index + 1}/{app.route.stops.size}  ", style: muted },
-    Run { text: app.level().name, style: plain },
-    Run {
-      text: if panels > 0 { "   carrying {panels.with_noun("panel", "panels")}" } else { "" },
-      style: good,
-    },
-  ])
+  ]
+  name = Run { text: app.level().name, style: plain }
+  count = Run {
+    text: if panels > 0 { "   carrying {panels.with_noun("panel", "panels")}" } else { "" },
+    style: good,
+  }
+
+  if columns >= full_columns {
+    room = columns - tui.row_width(heading + [count])
+    return heading + [Run { ..name, text: tui.truncate(name.text, room) }, count]
+  }
+
+  named = heading + [name]
+  if rows_of(named + [count], columns) == rows_of(named, columns) { return named + [count] }
+  named + [Run { ..count, text: "\n{count.text.trim_start()}" }]
 }
 
 // Every wind that's still to blow, and then the mail.
-fn forecast(game: Game) {
-  winds = game.forecast()
-  if winds.is_empty() { return ui.label("The mail is here.") }
+fn forecast(winds: [Wind]) -> List<Run> {
+  if winds.is_empty() { return [Run { text: "The mail is here.", style: plain }] }
 
   var runs: List<Run> = [Run { text: "Winds ", style: muted }]
   for at, wind in winds {
@@ -168,7 +186,7 @@ fn forecast(game: Game) {
   }
 
   runs.push(Run { text: " mail in {winds.size.with_noun("turn", "turns")}", style: plain })
-  ui.styled_text(runs)
+  runs
 }
 
 // Returns whether the map fits, with the margins that its level needs. The legend gives way if

@@ -655,10 +655,9 @@ test "in any window where a file's level can be played, every weed is in sight" 
   app.open(0)
   for _ in 0..8 {
     // The window is about as small as the level needs, or about as small as the legend does.
-    (columns, rows) = board.size_of(app.game.yard.ground, app.margins())
-    session.resize(
-      (max(columns + 1 + rng.below(3) + 32 * rng.below(2), 24), rows + 5 + rng.below(4))
-    )
+    (map_columns, _) = board.size_of(app.game.yard.ground, app.margins())
+    columns = max(map_columns + 1 + rng.below(3) + 32 * rng.below(2), 24)
+    session.resize((columns, least_height(app, max(columns, map_columns + 2)) - 1 + rng.below(4)))
     screen = render_settled(edit session, edit app)
     if not screen.contains("Make the window larger.") { expect_every_weed(screen, app.game) }
 
@@ -1153,4 +1152,11 @@ test "however a level is played, it needs the same room, and shows its winds and
     panels = app.game.yard.panels_in_hand
     if panels > 0 { expect shows_whole(screen, "carrying {panels} panel") }
   }
+}
+
+test "Porch needs the windows that README.md says" {
+  var app = app_for(porch)
+  app.open(0)
+  expect [80, 50, 30].map(columns => least_height(app, columns)) == [16, 18, 22]
+  expect not shows_map(render_in((29, 60), app))
 }
