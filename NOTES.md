@@ -28,7 +28,7 @@
 - A post cuts only what the wind drives straight into it. Walls, fences and cacti never cut.
 - F plays its turns at once, but for the pauses at lit posts. Only the last roll before a pause or the mail is drawn.
 - F pauses at every lit post, even one that can't cut. A gust gets no pause, since the forecast shows it.
-- A post is seen once it has been on the screen, lit, for 0.12 s at a stretch. It stays seen through the list, the rules and resizing, until a frame is drawn in another position.
+- A post is seen once it has been on the screen, lit, for 0.12 s at a stretch. It stays seen through the list, the rules and resizing, until another position has been in sight.
 - During a pause of F's, a key acts on the position that has been reached, and calls off the waits that are left. F itself, Enter and keys with no use change nothing then. If the window gets too small, the pause starts again once the map is back.
 - A hint is the first move of a win with the fewest turns left that aren't waits. Ties go to a wait, then a step up, right, down or left, and then E with those. With no win left, even after the mail has passed, it gives the fewest turns to undo. After a win, H does nothing.
 - In a route file, a tab isn't a space, and a byte-order mark is a fault. `lesson:` may be empty, and `panels:` takes one digit. A file of only blank lines is empty.

@@ -912,24 +912,32 @@ test "in a file's level, F shows a post before each of its cuts" (seed: u64) {
   compare_f_with_spaces(app, edit rng)
 }
 
-// A player who notes how long the position on the screen has been there with a post lit.
-type Watcher { session: ui.Session, app: App, shown: Game, is_lit: Bool, lit_for: Duration }
+// A player who notes the last position that was in sight, and how long it has had a post lit.
+type Watcher {
+  session: ui.Session,
+  app: App,
+  screen: Text = "",
+  drawn: Game,
+  shown: Game,
+  lit_for: Duration = 0ms,
+}
 
 // Plays the keys, which takes some time, and only then puts the new frame on the screen.
 fn Watcher.play(edit self, typed: Str, time_taken: Duration) {
   @session.send_keys(typed, uses_alt: false)
   screen = render(edit @session, edit @app)
   @wait(time_taken)
-  if @app.game != @shown { (@shown, @lit_for) = (@app.game, 0ms) }
-  @is_lit = screen.contains(art.lit_post.bottom)
+  (@screen, @drawn) = (screen, @app.game)
 
   // F is never left waiting for another key.
-  if @is_lit and @app.is_waiting_for_mail { expect @session.next_timeout() is not none }
+  if shows_map(@screen) and @app.is_waiting_for_mail { expect @session.next_timeout() is not none }
 }
 
 fn Watcher.wait(edit self, time: Duration) {
   @session.advance(time)
-  if @is_lit { @lit_for += time }
+  if time == 0ms or not shows_map(@screen) { return }
+  if @drawn != @shown { (@shown, @lit_for) = (@drawn, 0ms) }
+  if @screen.contains(art.lit_post.bottom) { @lit_for += time }
 }
 
 // The game as it would be after these keys, and any timers that are due.
@@ -956,14 +964,7 @@ test "whatever keys come with F, and however slowly, it plays no lit post that I
   times = [0ms, 0ms, 1ms, 60ms, 119ms, 200ms]
   var rng = random.new(seed), app = if rng.below(2) == 0 { app_for(sawmill) } else { App.new() }
   app.open(if app.route.has(anchor_chain) { [7, anchor_chain][rng.below(2)] } else { 0 })
-  var watcher = Watcher {
-    session: ui.Session.new((80, 40)),
-    app,
-    shown: app.game,
-    is_lit: false,
-    lit_for: 0ms,
-  }
-
+  var watcher = Watcher { session: ui.Session.new((80, 40)), app, drawn: app.game, shown: app.game }
   for _ in 0..40 {
     if rng.below(8) == 0 { watcher.session.resize((80, [12, 40, 41][rng.below(3)])) }
     watcher.expect_posts_seen(watcher.app.game, watcher.game_after(""))
