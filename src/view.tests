@@ -415,6 +415,25 @@ test "leaving the list keeps the game as it was" {
   expect game_after(0, "dls{each("\x1b", "l")} ") == game_after(0, "d ")
 }
 
+test "choosing the open level goes back to the try, and starts again once its mail has come" {
+  var typed = ""
+  for (more, shown) in [
+    (" {up}{right}l\r", "mail in 1 turn"),
+    ("l{down}{up} ", "mail in 1 turn"),
+    ("u", "mail in 2 turns"),
+    ("{right} ", "Delivered!"),
+    ("l\r", "mail in 4 turns"),
+    ("l", "delivered"),
+  ] {
+    typed.add(more)
+    expect screen_after(0, typed).contains(shown)
+  }
+}
+
+test "a lost level starts again from the list, and so does one that was left for another" {
+  expect game_after(0, each("    l\r", " ls\rlw\r")) == levels.all[0].start()
+}
+
 test "the list highlights the level that Enter opens" {
   var app = App.new(), session = ui.Session.new((80, 24))
   app.open(3)
