@@ -31,6 +31,18 @@ pub fn listen(edit app: App, is_map_shown: Bool, is_seen: Bool) {
 }
 
 fn press(edit app: App, key: Key, is_map_shown: Bool, is_seen: Bool) {
+  // Going to the list or the rules, and whatever is pressed there, costs no unfinished try. The one
+  // way to leave it is to open another level that has been chosen.
+  spec before = old app
+  claim if before.game.outcome() is none
+      and (key is :char('l' | '?') or before.mode is :choosing(_) | :reading_rules) {
+    if app.level_index == before.level_index {
+      identical(app.game, before.game)
+    } else {
+      before.mode == :choosing(app.level_index)
+    }
+  }
+
   if key == :char('q') { return ui.quit() }
   match app.mode {
     // The game waits while the player can't see it, but they can still leave for another page.
