@@ -17,6 +17,7 @@
 11. U takes back one turn, however that turn was played.
 12. F never cuts a clump at a post that I haven't had time to see lit.
 13. While the window keeps its size, a level that I can see stays in sight, and every message can be read whole.
+14. Looking at the list and coming back to my level never costs me an unfinished try.
 
 ## Other rules
 - A clear doorway counts only at the moment the mail arrives, after the last wind.

@@ -30,6 +30,8 @@ The top of the screen lists every wind that's left before the mail. Arrows on th
 
 F pauses at each lit post until it has been on the screen for 0.12 s, so that you see it before it cuts. If you've already had that long, F goes on at once. If you move, undo, ask for a hint or leave the map during a pause, F goes no further.
 
+In the list, Enter or Space starts the chosen level. If that's the open one and its mail hasn't come, they go back to your try, as Esc does.
+
 To win the first level, press any key to leave the rules, and then Space, Up, Right, Space.
 
 ## Writing a route
@@ -93,7 +95,7 @@ It's the same from the first turn to the last. A cell takes 4 columns and 2 rows
 So Porch, above, fits 80 by 16, 50 by 18 or 30 by 22.
 
 ## What's proved
-The proofs stop short of the keys, the screen and the reading of files, which are only tested. They cover every turn and search that finishes, but don't show that it will finish.
+The proofs stop short of the screen, the reading of files and most of what the keys do, which are only tested. They cover every turn and search that finishes, but don't show that it will finish.
 
 **The game,** on any map and with any winds. The preview is what the game works out about the next wind, for the screen to draw.
 
@@ -113,6 +115,8 @@ The proofs stop short of the keys, the screen and the reading of files, which ar
 - F leaves the game, and the marks in the list, exactly where as many single waits would. Once the mail has come, it changes nothing.
 - F keeps waiting until the mail comes or a post is lit, where it pauses. It plays a turn with a post lit only if that's the turn that it starts or goes on from, and the screen reports that you've seen the post. That the report is true, and that F goes on after a pause, are only tested.
 - Each wait is a turn of its own, and U takes back just the last turn.
+
+**The list and the rules.** Going to either page, and any key that's pressed there, leaves an unfinished try as it was, unless the key opens another level that you've chosen. That the keys then take you back to the map is only tested.
 
 **Checks and hints.** These rely on two things that are only tested: a second, faster copy of the rules, which is used to search for wins, and a replay of moves in the game, which says whether they win.
 

@@ -61,6 +61,17 @@ pub fn App.open(edit self, index: Size) {
   @switch_to(:playing)
 }
 
+// Goes back to the open level if its try is unfinished, and otherwise starts the level afresh.
+pub fn App.choose(edit self, index: Size) {
+  require @route.has(index)
+
+  if index == @level_index and @game.outcome() is none {
+    @switch_to(:playing)
+  } else {
+    @open(index)
+  }
+}
+
 // Opens the next level, if this one has been won and there is one.
 pub fn App.advance(edit self) {
   if @game.outcome() == :delivered and @route.has(@level_index + 1) { @open(@level_index + 1) }

@@ -80,7 +80,7 @@ fn press_in_list(edit app: App, key: Key, index: Size) {
   }
 
   match key {
-    :enter | :char(' ') => app.open(index)
+    :enter | :char(' ') => app.choose(index)
     :escape | :char('l') => app.switch_to(:playing)
     else => {}
   }
