@@ -66,6 +66,10 @@ fn Screen.picture(self, cell: Cell) -> List<Char> {
   })
 }
 
+pub fn picture_at(text: Str, yard: Yard, cell: Cell) -> List<Char> {
+  Screen.new(text, yard.ground.keeper).picture(cell)
+}
+
 // Arrows are drawn over a picture, so they're let through here.
 fn is_picture_of(picture: [Char], sprite: Sprite) -> Bool {
   for at, symbol in (sprite.top + sprite.bottom).char_list() {

@@ -1180,3 +1180,20 @@ test "Porch needs the windows that README.md says" {
   expect [80, 50, 30].map(columns => least_height(app, columns)) == [16, 18, 22]
   expect not shows_map(render_in((29, 60), app))
 }
+
+fn twin(row: Str) -> Text {
+  "level: Twin\nwinds: ssnn\n.......\n.......\n{row}\nK......\n.......\n"
+}
+
+test "without color, the screen shows which weed is in the doorway, until it rolls out" {
+  expect file_screen_after(twin("..Oo..."), "") != file_screen_after(twin("..oO..."), "")
+  (row, door_x, sand_x) = each(("..Oo...", 2, 3), ("..oO...", 3, 2))
+  on_sand = art.weeds.map(sprite => (sprite.top + sprite.bottom).char_list())
+  yard = app_for(twin(row)).game.yard
+  before = file_screen_after(twin(row), "")
+  expect not on_sand.has(reader.picture_at(before, yard, Cell { x: door_x, y: 2 }))
+  expect on_sand.has(reader.picture_at(before, yard, Cell { x: sand_x, y: 2 }))
+  rolled = file_screen_after(twin(row), " ")
+  expect on_sand.has(reader.picture_at(rolled, yard, Cell { x: each(2, 3), y: 3 }))
+  expect reader.picture_at(rolled, yard, Cell { x: door_x, y: 2 }) == "░".repeat(8).char_list()
+}
