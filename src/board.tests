@@ -121,3 +121,33 @@ test "every picture fills one cell, and no two are alike without color" {
   )
   expect Set.of(sprites.map(sprite => sprite.top + sprite.bottom)).size == sprites.size
 }
+
+fn is_braille(symbol: Char) -> Bool { symbol is '⠁'..='⣿' }
+
+test "without color, a weed at rest in a doorway looks like a weed, but like none elsewhere" (
+  seed: u64,
+  winds: (Wind, Wind),
+) {
+  var yard = yard_of(drawing.random_line(seed, "....ooooOOOO_!!#Yg"))
+  yard.blow(winds.0)
+  var still = Frame.new((28, 14)), rolling = Frame.new((28, 14))
+  draw(edit still, yard, preview.of(yard, winds.1))
+  draw_mid_roll(edit rolling, yard.ground, yard.weeds, winds.1)
+
+  // A weed that's held is at rest even while the others roll.
+  var in_doorway = Set<List<Char>>(), elsewhere = Set<List<Char>>()
+  for (frame, weeds) in [
+    (still, yard.weeds),
+    (rolling, wind.held(yard.ground, yard.weeds, winds.1)),
+  ] {
+    text = screen.visible_text(frame, :no_color)
+    for weed in weeds {
+      seen = screen.picture_at(text, yard, weed)
+      expect seen.count(is_braille) > seen.size / 2
+      edit pictures = if yard.ground.tiles.get(weed) == :doorway { in_doorway } else { elsewhere }
+      _ = pictures.add(seen)
+    }
+  }
+
+  expect in_doorway.intersection(elsewhere).is_empty()
+}
