@@ -10,7 +10,7 @@ A puzzle for the terminal, in twelve levels and any that you write. The only doo
 It's made for a UTF-8 terminal of 80 by 24 or more. It looks best with 256 colors, works with 16, and respects NO_COLOR. It saves nothing, and every level is open from the start.
 
 ## Playing
-The top of the screen lists every wind that's left before the mail. Arrows on the sand show what will roll if you wait.
+The top of the screen lists every wind that's left before the mail. Arrows on the sand show what will roll if you wait. The doorway (`░░`) shows through a weed that's in it, with or without color.
 
 - Weeds that touch side by side hook into a clump, which moves only if all of it can. It's gone once all of it is over the map's edge.
 - In a gust (`⇒!`) no hook holds, and each weed with room ahead of it rolls.
@@ -141,6 +141,7 @@ The proofs stop short of the screen, the reading of files and most of what the k
 - That a key changes the game only while the map is on the screen, and that a gust or a lit post is showing before a clump breaks, even while weeds are rolling. These are tried by random play.
 - That F reaches the mail, and that a post is on the screen, lit, before it cuts. F is followed frame by frame beside presses of Space, from random positions in the twelve and in one file's level. What keys do during its pause has only examples.
 - That F plays no turn with a post lit until that position has been on the screen for 0.12 s. This is tried with random bursts of keys, slow frames, other pages and resizing, and a script times one pause in the built program.
+- That without color, a weed at rest in the doorway looks like no weed elsewhere. This is tried on random maps.
 - That no character is drawn in the color of its background, with 16 colors or 256. This is tried on random maps and on each page.
 - That no weed in the twelve goes more than one cell beyond the edge, so that all are in sight at 80 by 24. This is tried in every position of each.
 - That each key makes the right move, and that a refusal gives the right reason.

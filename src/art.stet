@@ -62,6 +62,9 @@ pub const weeds: List<Sprite> = [
   Sprite { top: "⣰⢯⡻⣆", bottom: "⠹⣮⣳⠏", color: bark },
 ]
 
+// The doorway shows through a weed that's at rest in it.
+pub const doorway_weed = Sprite { top: "⣰⢟⡽⣆", bottom: "⠹░░⠏", color: bark }
+
 pub fn Sprite.draw(self, edit frame: Frame, column: Int, row: Int, under: Color) {
   style = Style { color: @color, background: @background else under }
   frame.put(column, row, @top, style)

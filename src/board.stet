@@ -56,7 +56,7 @@ pub fn draw_mid_roll(
   for at, landed in wind.roll(ground, weeds, blowing) {
     (from_column, from_row) = origin.locate(weeds[at])
     (to_column, to_row) = origin.locate(landed)
-    sprite = weed_sprite(ground, weeds, weeds[at])
+    sprite = weed_sprite(ground, weeds, weeds[at], is_rolling: landed != weeds[at])
     sprite.draw(
       edit frame,
       (from_column + to_column) / 2,
@@ -142,15 +142,15 @@ fn floor_color(ground: Ground, cell: Cell) -> Color {
 
 // Hooked weeds share a background, so that a clump looks like one shape. The doorway still shows
 // through, and a weed that hangs over the edge is pale against the dark.
-fn weed_sprite(ground: Ground, weeds: [Cell], weed: Cell) -> Sprite {
+fn weed_sprite(ground: Ground, weeds: [Cell], weed: Cell, is_rolling: Bool = false) -> Sprite {
   sprite = art.weeds[(weed.x + weed.y).floor_mod(art.weeds.size)]
   tile = ground.tiles.get(weed) else return Sprite { ..sprite, color: art.dust }
-  is_hooked = weeds.any(other => other.touches(weed))
-  if is_hooked and tile is not :doorway {
-    Sprite { ..sprite, background: art.dust }
-  } else {
-    sprite
+  if tile is :doorway {
+    return if is_rolling { sprite } else { art.doorway_weed }
   }
+
+  is_hooked = weeds.any(other => other.touches(weed))
+  if is_hooked { Sprite { ..sprite, background: art.dust } } else { sprite }
 }
 
 // The sign hangs on the wall above the door. It's left out if it would cover any other tile.

@@ -14,8 +14,8 @@ test "a yard is drawn with its sign, its weeds and its keeper" {
     "─POST OFFICE",
     "─┬──┌──┐─┬──",
     "─┴─┬│ •│─┴─┬",
-    "▄██▄⣰⢯⡻⣆▌▐▌▐",
-    "(••)⠹⣮⣳⠏▀▜▛▀",
+    "▄██▄⣰⢟⡽⣆▌▐▌▐",
+    "(••)⠹░░⠏▀▜▛▀",
   ]
 }
 
@@ -106,6 +106,13 @@ test "with 16 colors, a weed that a post tears off and a gust's arrows can still
   expect (seen.count("⣰"), seen.contains("⇒⇒")) == (yard.weeds.size, next.is_gust)
 }
 
+test "a weed that rolls out of the doorway doesn't take it along" {
+  yard = yard_of("KO.")
+  var frame = Frame.new((12, 2))
+  draw_mid_roll(edit frame, yard.ground, yard.weeds, Wind { toward: :east })
+  expect frame.text().lines()[1].trim_end() == "(••)░░⠹⣮⣳⠏"
+}
+
 test "a letter doesn't cover a keeper who stands in the doorway" {
   var yard = yard_of("K__"), frame = Frame.new((12, 2))
   yard.act(:step(:east))
@@ -114,7 +121,9 @@ test "a letter doesn't cover a keeper who stands in the doorway" {
 }
 
 test "every picture fills one cell, and no two are alike without color" {
-  sprites = Tile.all.map(art.tile_sprite) + art.weeds + [art.keeper, art.lit_post, art.letter]
+  sprites = Tile.all.map(art.tile_sprite)
+    + art.weeds
+    + [art.doorway_weed, art.keeper, art.lit_post, art.letter]
   expect sprites.all(
     sprite => tui.display_width(sprite.top) == cell_columns
       and tui.display_width(sprite.bottom) == cell_columns

@@ -81,7 +81,10 @@ fn is_picture_of(picture: [Char], sprite: Sprite) -> Bool {
 
 fn sprites_for(yard: Yard, lit_posts: [Cell], cell: Cell) -> List<Sprite> {
   if cell == yard.ground.keeper { return [art.keeper] }
-  if yard.weeds.has(cell) { return art.weeds }
+  if yard.weeds.has(cell) {
+    return if yard.ground.tiles.get(cell) == :doorway { [art.doorway_weed] } else { art.weeds }
+  }
+
   if lit_posts.has(cell) { return [art.lit_post] }
   tile = yard.ground.tiles.get(cell)
     else return [Sprite { top: "    ", bottom: "    ", color: art.night }]
