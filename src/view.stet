@@ -146,11 +146,9 @@ fn play_page(app: App, columns: Size) -> Bool {
 // Shows text that changes in play. It always takes the rows that the longest of its `forms` needs,
 // so that it's never cut short and never takes room from the map.
 fn steady_text(take runs: List<Run>, forms: [List<Run>], columns: Size) {
-  rows = forms.map(form => rows_of(form, columns)).max() else panic("a text has a form")
+  rows = forms.map(form => tui.wrap(form, columns).size).max() else panic("a text has a form")
   ui.column(height: :fixed(rows), () => ui.styled_text(runs))
 }
-
-fn rows_of(runs: [Run], columns: Size) -> Size { tui.wrap(runs, columns).size }
 
 // In a window of full width, the name gives way so that the title has one row. In a narrower one
 // the title wraps, with the count of panels kept together.
@@ -170,8 +168,10 @@ fn title(app: App, panels: Size, columns: Size) -> List<Run> {
     return heading + [Run { ..name, text: tui.truncate(name.text, room) }, count]
   }
 
+  // The row is measured as it's drawn, since wrapping allows no column for a soft hyphen.
   named = heading + [name]
-  if rows_of(named + [count], columns) == rows_of(named, columns) { return named + [count] }
+  last_row = tui.wrap(named, columns).last() else panic("a title has a row")
+  if panels == 0 or tui.row_width(last_row + [count]) <= columns { return named + [count] }
   named + [Run { ..count, text: "\n{count.text.trim_start()}" }]
 }
 

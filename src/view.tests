@@ -1125,6 +1125,13 @@ test "lifting a panel leaves the map and the count in sight, however wide the na
   expect file_screen_after(file, "{left}u").contains("mail in 4 turns")
 }
 
+test "soft hyphens in a name don't push the count of panels out of sight" {
+  var app = app_for(borrowed.replace("Borrowed", "\u{ad}".repeat(11)))
+  app.open(0)
+  app.walk(:west)
+  expect render_in((each(48..=60), 30), app).contains("carrying 1 panel")
+}
+
 test "at 50 columns, a level is in sight throughout, or not from the start" {
   rows = each(12..=30)
   var app = app_for(borrowed), session = ui.Session.new((50, rows))
