@@ -28,7 +28,9 @@ The top of the screen lists every wind that's left before the mail. Arrows on th
 | Enter | Go on, after a win |
 | L, `?`, Q | List the levels, read the rules, quit |
 
-F pauses at each lit post until it has been on the screen for 0.12 s, so that you see it before it cuts. If you've already had that long, F goes on at once. If you move, undo, ask for a hint or leave the map during a pause, F goes no further.
+F pauses at each lit post until it has been on the screen for 0.12 s, so that you see it before it cuts. If you've already had that long, F goes on at once. If you move, undo, ask for a hint or leave the map during a pause, your key acts on the position that F has reached, and F goes no further.
+
+The pause has one limit. It's counted from when the lit post is sent to the terminal, and F doesn't wait for a terminal that has stopped taking output. If yours takes nothing for over half a second, as on a stalled connection, F can pass a post that you haven't seen.
 
 In the list, Enter or Space starts the chosen level. If that's the open one and its mail hasn't come, they go back to your try, as Esc does.
 
@@ -63,7 +65,7 @@ Blank lines, and spaces or carriage returns that end a line, are ignored. A leve
 | Line | What it has |
 |-|-|
 | `level: NAME` | 1 to 24 printable characters |
-| `lesson: TEXT`, if you like | Up to 140 printable characters. The screen has two lines for it |
+| `lesson: TEXT`, if you like | Up to 140 printable characters. The screen has two rows for it, and ends it with an ellipsis if it needs more |
 | `winds: LETTERS` | 1 to 16 of `n`, `e`, `s` and `w`, for the way that each wind blows. A capital is a gust |
 | `panels: N`, if you like | 0 to 3 panels, which the keeper starts with |
 | The map | 1 to 10 equally long rows of 1 to 16 cells, with exactly one keeper and at least one doorway cell |
@@ -84,7 +86,7 @@ A level gets the first of these verdicts that applies. The check exits with 0 if
 - `can't be won`
 - `ok`, and the moves that the hints would give: `.` waits, `nesw` step, and a capital is E and that direction. They're the win with the fewest turns that aren't waits.
 
-A file is played only if every level is ok, so it's checked first, which can take a fifth of a second for each of the largest levels.
+A file is played only if every level is ok, so it's checked first, which can take a fifth of a second for each of the largest levels. Nothing is drawn in that time, but keys that you press during the check are played once it's over. A route on standard input, named as `/dev/stdin`, can be checked but not played, since that's where the keys come from.
 
 ## The room that a level needs
 It's the same from the first turn to the last. A cell takes 4 columns and 2 rows, and the window needs room for the map's cells. A file's level also needs room for every cell beyond the edge that any play takes a weed to.
