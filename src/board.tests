@@ -1,5 +1,6 @@
 import ./drawing { yard_of }
 import ./ground { Tile }
+import ./random_maps { random_line }
 import ./screen
 
 fn picture(yard: Yard, size: (Int, Int), next: Wind? = none) -> List<Text> {
@@ -48,7 +49,7 @@ test "two posts that cut are both lit, and one that only stops a weed isn't" {
 
 // The wind leaves some weeds in gateways and over the edge.
 fn random_yard(seed: u64, blown: Wind) -> Yard {
-  var yard = yard_of(drawing.random_line(seed, "......ooooooooO_!!!#Y=PGg"))
+  var yard = yard_of(random_line(seed, "......ooooooooO_!!!#Y=PGg"))
   yard.blow(blown)
   yard
 }
@@ -137,7 +138,7 @@ test "without color, a weed at rest in a doorway looks like a weed, but like non
   seed: u64,
   winds: (Wind, Wind),
 ) {
-  var yard = yard_of(drawing.random_line(seed, "....ooooOOOO_!!#Yg"))
+  var yard = yard_of(random_line(seed, "....ooooOOOO_!!#Yg"))
   yard.blow(winds.0)
   var still = Frame.new((28, 14)), rolling = Frame.new((28, 14))
   draw(edit still, yard, preview.of(yard, winds.1))

@@ -1,8 +1,9 @@
 import random
-import ./drawing { every_move }
 import ./grid { Direction }
 import ./levels
 import ./model { Model }
+import ./moves { random_move }
+import ./random_maps { random_game }
 import ./solutions { LevelIndex }
 
 test "following the hints wins from wherever the player has got to" (
@@ -54,14 +55,12 @@ test "every hint is the model's, through random play of a random level that can 
   seed: u64,
 ) {
   set_time_limit(120s)
-  var rng = random.new(seed), game = drawing.random_game(edit rng, 4, 4, 5), model = Model {}
-  while model.best_win(game) is none {
-    (game, model) = (drawing.random_game(edit rng, 4, 4, 5), Model {})
-  }
+  var rng = random.new(seed), game = random_game(edit rng, 4, 4, 5), model = Model {}
+  while model.best_win(game) is none { (game, model) = (random_game(edit rng, 4, 4, 5), Model {}) }
 
   while game.outcome() != :delivered {
     expect of(game) == modeled_hint(edit model, game)
     if game.outcome() == :buried { break }
-    game.play(every_move[rng.below(every_move.size)]) catch _ {}
+    game.play(random_move(edit rng)) catch _ {}
   }
 }

@@ -1,6 +1,6 @@
-import ./drawing
 import ./grid { Cell }
 import ./ground { Tile }
+import ./moves { every_move }
 import ./solutions
 import ./wind { Wind }
 import ./yard { Yard }
@@ -34,7 +34,7 @@ test "no level is won by standing still" {
 fn next_positions(yards: [Yard], blowing: Wind) -> List<Yard> {
   var seen = Set<(Cell, List<Cell>, List<Tile>)>(), found = List<Yard>()
   for before in yards {
-    for move in drawing.every_move {
+    for move in every_move {
       var yard = copy before
       yard.act(move) catch _ { continue }
       yard.blow(blowing)

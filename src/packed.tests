@@ -1,6 +1,8 @@
 import random
-import ./drawing { every_move }
+import ./drawing
 import ./grid { Direction }
+import ./moves { every_move, random_move }
+import ./random_maps { random_game }
 
 // Plays the move if it's allowed, by both sets of rules, and expects the same of each.
 fn play_both_ways(edit game: Game, move: Move) {
@@ -24,23 +26,21 @@ fn play_both_ways(edit game: Game, move: Move) {
 
 test "every move does what it does in the game, all through a random one" (seed: u64) {
   set_time_limit(120s)
-  var rng = random.new(seed), game = drawing.random_game(edit rng, 7, 6, 16)
+  var rng = random.new(seed), game = random_game(edit rng, 7, 6, 16)
   while game.outcome() is none {
     for move in every_move {
       var tried = copy game
       play_both_ways(edit tried, move)
     }
 
-    game.play(every_move[rng.below(every_move.size)]) catch _ {}
+    game.play(random_move(edit rng)) catch _ {}
   }
 }
 
 test "random play does what it does in the game, on maps up to the largest" (seed: u64) {
   set_time_limit(120s)
-  var rng = random.new(seed), game = drawing.random_game(edit rng, 16, 10, 16)
-  while game.outcome() is none {
-    play_both_ways(edit game, every_move[rng.below(every_move.size)])
-  }
+  var rng = random.new(seed), game = random_game(edit rng, 16, 10, 16)
+  while game.outcome() is none { play_both_ways(edit game, random_move(edit rng)) }
 }
 
 test "there's room for a clump that's blown as far as it can go from the largest map" {

@@ -1,7 +1,8 @@
 import random
-import ./drawing { every_move }
 import ./levels
 import ./model { Model }
+import ./moves { random_move }
+import ./random_maps { random_game }
 
 fn solution_of(game: Game, limit: Size = max_positions) -> List<Move>? {
   var search = Search.new(game, limit)
@@ -10,10 +11,10 @@ fn solution_of(game: Game, limit: Size = max_positions) -> List<Move>? {
 
 test "the search finds the model's win, or none, on every turn of a random game" (seed: u64) {
   set_time_limit(120s)
-  var rng = random.new(seed), game = drawing.random_game(edit rng, 4, 4, 5)
+  var rng = random.new(seed), game = random_game(edit rng, 4, 4, 5)
   var model = Model {}, search = Search.new(game)
   while game.outcome() is none {
-    game.play(every_move[rng.below(every_move.size)]) catch _ {}
+    game.play(random_move(edit rng)) catch _ {}
     expect solution_of(game) == model.best_win(game)
   }
 
@@ -37,7 +38,7 @@ fn expect_as_modeled(game: Game) {
 test "a random game has the model's win, margins and number of positions" (seed: u64) {
   set_time_limit(120s)
   var rng = random.new(seed)
-  expect_as_modeled(drawing.random_game(edit rng, 4, 4, 5))
+  expect_as_modeled(random_game(edit rng, 4, 4, 5))
 }
 
 test "each of the twelve has the model's win, margins and number of positions" {

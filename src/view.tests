@@ -1,18 +1,18 @@
 // A Session runs the view with no terminal.
 import random
 import ./app { Mode }
-import ./drawing { every_move }
-import ./grid { Cell, Margins }
+import ./grid { Cell }
 import ./level { Level }
 import ./levels
+import ./moves { every_move, random_move }
 import ./preview
+import ./random_maps { random_overhanging_level }
 import ./route { Route }
 import ./route_file
 import ./samples { long_tail, porch }
 import ./screen as reader
 import ./sight { time_to_see }
 import ./solutions { LevelIndex, winning_moves }
-import ./verdict
 import ./wind { Wind }
 import ./yard { Move }
 
@@ -107,7 +107,7 @@ test "every turn shows the yard as it is, and the winds that are still to blow" 
       to_come = winds[app.game.past.size..]
       expect winds_shown(screen) == to_come and screen.contains("mail in {to_come.size} turn")
       reader.expect_yard(screen, app.game.yard, to_come[0])
-      if rng.below(8) == 0 { app.undo() } else { app.play(every_move[rng.below(every_move.size)]) }
+      if rng.below(8) == 0 { app.undo() } else { app.play(random_move(edit rng)) }
     }
   }
 }
@@ -268,7 +268,7 @@ test "whatever the keeper does, and however soon, a clump breaks only at a shown
         expect was_warned or not has_just_broken(game)
       }
 
-      app.play(every_move[rng.below(every_move.size)])
+      app.play(random_move(edit rng))
     }
   }
 }
@@ -659,14 +659,6 @@ test "a file's level waits for a window with room for every weed that may go ove
   }
 }
 
-// A level that checks ok, and in which some play takes a weed over the edge.
-fn random_overhanging_level(edit rng: random.Rng) -> Level {
-  loop {
-    level = drawing.random_level(edit rng, 5, 4, 5)
-    if verdict.of(level.start()) is :ok(_, margins) and margins != Margins {} { return level }
-  }
-}
-
 test "in any window where a file's level can be played, every weed is in sight" (seed: u64) {
   set_time_limit(120s)
   var rng = random.new(seed), app = App.new(Route.checked([random_overhanging_level(edit rng)]))
@@ -680,7 +672,7 @@ test "in any window where a file's level can be played, every weed is in sight" 
     screen = render_settled(edit session, edit app)
     if not screen.contains("Make the window larger.") { expect_every_weed(screen, app.game) }
 
-    app.play(every_move[rng.below(every_move.size)])
+    app.play(random_move(edit rng))
   }
 }
 
@@ -875,7 +867,7 @@ test "time on another page, or with no room for the map, isn't time to see a pos
 
 // Presses F after a few random moves, and follows it frame by frame with presses of Space.
 fn compare_f_with_spaces(take start: App, edit rng: random.Rng) {
-  for _ in 0..rng.below(4) { start.play(every_move[rng.below(every_move.size)]) }
+  for _ in 0..rng.below(4) { start.play(random_move(edit rng)) }
   if start.game.outcome() is not none { start.undo() }
   var app = copy start, session = ui.Session.new((80, 40))
   var by_hand = copy start, hand_session = ui.Session.new((80, 40))

@@ -1,4 +1,5 @@
 import ./drawing
+import ./random_maps { random_line }
 
 const breeze = Wind { toward: :east }
 const gust = Wind { toward: :east, is_gust: true }
@@ -109,7 +110,7 @@ fn spots_of(line: Str, symbols: Str) -> List<Spot> {
 }
 
 test "the wind agrees with a model that moves whole clumps" (seed: u64, wind: Wind) {
-  line = drawing.random_line(seed, "........oooooooY!")
+  line = random_line(seed, "........oooooooY!")
   step = [(0, -1), (1, 0), (0, 1), (-1, 0)][Int(wind.toward)]
   rolled =
     model_roll(spots_of(line, "o"), spots_of(line, "KY!"), spots_of(line, "!"), step, wind.is_gust)
