@@ -9,7 +9,9 @@ import ./preview
 import ./random_maps { random_overhanging_level }
 import ./route { Route }
 import ./route_file
-import ./samples { long_tail, porch }
+import ./samples {
+  anchor_chain, borrowed, long_tail, long_wait, porch, sawmill, slow, twin, wide_wait,
+}
 import ./screen as reader
 import ./sight { time_to_see }
 import ./solutions { LevelIndex, winning_moves }
@@ -731,8 +733,6 @@ test "F only calls off a reach or leaves the rules, and does nothing in the list
   expect after(0, "lf") == after(0, "l")
 }
 
-const long_wait: Text = samples.porch_as("Long Wait", "ssnnnnnnnnnnnnnn")
-
 test "F waits out a file's sixteen winds, and each wait takes its own U" {
   steps = right.repeat(3)
   expect status_line(file_screen_after(long_wait, "{steps}f"))
@@ -748,9 +748,6 @@ test "F plays no turn in a window that's too small for the level" {
   session.resize((80, 24))
   expect render_settled(edit session, edit app).contains("mail in 16 turns")
 }
-
-// If the keeper stands still in this level, its post lights up after 8 turns, and cuts on the next.
-const anchor_chain = 9
 
 // Lets enough time pass for F to pause before each wind that's left.
 fn render_at_rest(edit session: ui.Session, edit app: App) -> Text {
@@ -812,12 +809,10 @@ fn expect_pause_then_mail(edit session: ui.Session, edit app: App, forecast: Str
   expect render_for(edit session, edit app, 2ms).contains("The mail is here.")
 }
 
-const slow: [u8] = embed "../test/slow.txt"
-
 test "F's pause is whole, however long the keys that came with it took" {
   set_time_limit(120s)  // The level is checked, and its hint is slow.
   (typed, time_taken) = each(("hf", 200ms), ("f", 0ms))
-  var app = app_for(slow.utf8_lossy()), session = ui.Session.new((120, 60))
+  var app = app_for(slow), session = ui.Session.new((120, 60))
   session.send_keys(" {typed}")
   _ = render(edit session, edit app)
 
@@ -903,20 +898,6 @@ test "in the twelve, F ends where Spaces would, and no post cuts unless it's lit
   compare_f_with_spaces(app, edit rng)
 }
 
-// Its post cuts the long clump on turn after turn, since the parts hook again as they slide by.
-const sawmill = """
-  level: Sawmill
-  winds: sssssnnnnn
-  ..###.o..
-  ..#D#.o..
-  ...O..o..
-  K.....oo.
-  .........
-  .......!.
-  .........
-  .........
-  """
-
 test "in a file's level, F shows a post before each of its cuts" (seed: u64) {
   var app = app_for(sawmill), rng = random.new(seed)
   app.open(0)
@@ -953,9 +934,9 @@ fn Watcher.wait(edit self, time: Duration) {
 
 // The game as it would be after these keys, and any timers that are due.
 fn Watcher.game_after(self, typed: Str) -> Game {
-  var twin = copy self
-  twin.play(typed, 0ms)
-  twin.app.game
+  var trial = copy self
+  trial.play(typed, 0ms)
+  trial.app.game
 }
 
 // Checks the turns by which F has got from one game to the other.
@@ -1007,18 +988,8 @@ fn shows_whole(screen: Str, text: Str) -> Bool {
   screen.words().list().join("").contains(text.words().list().join(""))
 }
 
-const wide_long_wait = """
-  level: Long Wait
-  winds: ssnnnnnnnnnnnnnn
-  ...###...
-  ...#D#...
-  ....O....
-  .K.......
-  .........
-  """
-
 test "a narrow window shows the whole of an ending and of a hint, with the map" {
-  (file, columns, turns) = each((wide_long_wait, 38, 16), (porch, 30, 4))
+  (file, columns, turns) = each((wide_wait, 38, 16), (porch, 30, 4))
   var app = app_for(file), session = ui.Session.new((columns, 24))
   for (typed, message) in [
     (" ", "Clear the doorway before the mail arrives."),
@@ -1043,7 +1014,7 @@ fn any_name(edit rng: random.Rng) -> Text {
 fn open_any_level(edit rng: random.Rng) -> App {
   var app = match rng.below(4) {
     0 => App.new()
-    1 => app_for(wide_long_wait)
+    1 => app_for(wide_wait)
     2 => app_for(borrowed.replace("Borrowed", any_name(edit rng)))
     else => App.new(Route.checked([
       Level { ..random_overhanging_level(edit rng), name: any_name(edit rng) },
@@ -1095,20 +1066,6 @@ test "a window too narrow for one row of its warning still shows all of it" {
   expect ["Make", "the", "window", "larger."].all(word => screen.contains(word))
 }
 
-const borrowed = """
-  level: Borrowed
-  winds: ssnn
-  ..###..
-  ..#D#..
-  ...O...
-  PK.....
-  .......
-  .......
-  .......
-  .......
-  .......
-  """
-
 test "lifting a panel leaves the map and the count in sight, however wide the name" {
   file = borrowed.replace("Borrowed", "郵".repeat(24))
   screen = file_screen_after(file, left)
@@ -1140,7 +1097,7 @@ test "at 50 columns, a level is in sight throughout, or not from the start" {
 
 test "a window has room for a level once the mail has come just if it has at the start" {
   size = (50, each(12..=30))
-  var app = app_for(wide_long_wait), session = ui.Session.new((80, 24))
+  var app = app_for(wide_wait), session = ui.Session.new((80, 24))
   app.open(0)
   fits = shows_map(render_in(size, app))
   session.send_keys("f")
@@ -1178,10 +1135,6 @@ test "Porch needs the windows that README.md says" {
   app.open(0)
   expect [80, 50, 30].map(columns => least_height(app, columns)) == [16, 18, 22]
   expect not shows_map(render_in((29, 60), app))
-}
-
-fn twin(row: Str) -> Text {
-  "level: Twin\nwinds: ssnn\n.......\n.......\n{row}\nK......\n.......\n"
 }
 
 test "without color, the screen shows which weed is in the doorway, until it rolls out" {
