@@ -11,7 +11,8 @@ import ./sight
 import ./status
 import ./wind { Wind }
 
-const roll_time = 70ms
+// How long the weeds are drawn halfway between two cells.
+pub const roll_time = 70ms
 
 // What a window of 80 columns has inside its padding.
 const full_columns = 78
