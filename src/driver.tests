@@ -8,12 +8,24 @@ import ./route_file
 import ./sight { time_to_see }
 import ./solutions { LevelIndex }
 import ./view { roll_time }
+import ./yard { Move }
 
 // What a terminal sends for the arrow keys.
 pub const up = "\x1b[A"
 pub const down = "\x1b[B"
 pub const right = "\x1b[C"
 pub const left = "\x1b[D"
+
+pub fn keys_for(moves: [Move]) -> Text {
+  letters = ["w", "d", "s", "a"]
+  moves
+    .map(move => match move {
+      :wait => " "
+      :step(toward) => "{letters[Int(toward)]}"
+      :reach(toward) => "e{letters[Int(toward)]}"
+    })
+    .join("")
+}
 
 pub fn route_of(file: Str) -> Route { Route.checked(route_file.read_levels(file)) }
 
@@ -91,3 +103,9 @@ pub fn after(take start: App, typed: Str) -> (App, Text) {
 pub fn screen_after(take start: App, typed: Str) -> Text { after(start, typed).1 }
 
 pub fn game_after(take start: App, typed: Str) -> Game { after(start, typed).0.game }
+
+// The screen as it would be in a window of this size.
+pub fn render_in(size: (Int, Int), take app: App) -> Text {
+  var driver = Driver(app, size)
+  driver.render()
+}

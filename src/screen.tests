@@ -2,6 +2,7 @@
 import colors { ColorSupport }
 import extra/tui { Frame }
 import ./art { Sprite }
+import ./game { Game }
 import ./grid { Cell }
 import ./preview
 import ./wind { Wind }
@@ -18,6 +19,32 @@ pub table wind_of(arrow: Char) -> Wind? {
   '⇓'  => Wind { toward: :south, is_gust: true }
   '⇐'  => Wind { toward: :west, is_gust: true }
   else => none
+}
+
+pub fn winds_shown(screen: Str) -> List<Wind> {
+  (_, after_label) = screen.cut_text("Winds")
+  (arrows, _) = (after_label else "").cut_text("mail")
+  arrows.char_list().filter_map(wind_of)
+}
+
+// The message under the map, at 80 by 24.
+pub fn status_line(screen: Str) -> Text { screen.lines()[22].trim() }
+
+// The words in reading order, with one space between each and the next.
+pub fn words_of(screen: Str) -> Text { screen.words().list().join(" ") }
+
+// Whether all of the text can be read, wherever its rows break.
+pub fn shows_whole(screen: Str, text: Str) -> Bool {
+  screen.words().list().join("").contains(text.words().list().join(""))
+}
+
+pub fn shows_map(screen: Str) -> Bool { screen.contains(art.keeper.bottom) }
+
+// Counts the top left and the bottom right corners of weeds. The legend has a weed too, which a
+// short window may cut in half.
+pub fn expect_every_weed(screen: Str, game: Game) {
+  expect screen.count("⣰") == game.yard.weeds.size + screen.count("Tumbleweed")
+  expect screen.count("⠏") == game.yard.weeds.size + screen.count("hooks onto")
 }
 
 // Sends a frame to a terminal that has only these colors, and returns what can be read there. A

@@ -1,55 +1,38 @@
 import random
 import ./app { Mode }
 import ./driver {
-  Driver, after, built_in, down, from_file, game_after, left, open_level, right, route_of,
-  screen_after, up,
+  Driver, after, built_in, down, from_file, game_after, keys_for, left, open_level, render_in,
+  right, route_of, screen_after, up,
 }
 import ./grid { Cell }
 import ./level { Level }
 import ./levels
-import ./moves { every_move, random_move }
+import ./moves { every_move, has_just_broken, random_move }
 import ./preview
 import ./random_maps { random_overhanging_level }
 import ./route { Route }
 import ./samples {
-  anchor_chain, borrowed, long_tail, long_wait, porch, sawmill, slow, twin, wide_wait,
+  anchor_chain, borrowed, long_tail, long_wait, porch, porch_as, sawmill, slow, twin, wide_wait,
 }
-import ./screen as reader
+import ./screen {
+  expect_every_weed, expect_legible, expect_yard, picture_at, shows_map, shows_whole, status_line,
+  winds_shown, words_of,
+}
 import ./sight { time_to_see }
 import ./solutions { LevelIndex, winning_moves }
-import ./wind { Wind }
 import ./yard { Move }
-
-fn status_line(screen: Str) -> Text { screen.lines()[22].trim() }
-
-fn keys_for(moves: [Move]) -> Text {
-  letters = ["w", "d", "s", "a"]
-  moves
-    .map(move => match move {
-      :wait => " "
-      :step(toward) => "{letters[Int(toward)]}"
-      :reach(toward) => "e{letters[Int(toward)]}"
-    })
-    .join("")
-}
 
 test "every level fits the screen, and can be won from the keyboard" {
   index = each(0..levels.all.size)
   level = levels.all[index]
   expect screen_after(built_in(index), "").contains("POST OFFICE")
-  expect screen_after(built_in(index), "").words().list().join(" ").contains(level.lesson)
+  expect words_of(screen_after(built_in(index), "")).contains(level.lesson)
   expect screen_after(built_in(index), keys_for(winning_moves(index))).contains("Delivered!")
 }
 
 test "the forecast shows every wind to come, and loses one each turn" {
   expect screen_after(built_in(8), "").contains("Winds  ↑  ↑  ↑  →  →  ⇒! ↓  mail in 7 turns")
   expect screen_after(built_in(8), "      ").contains("Winds  ↓  mail in 1 turn")
-}
-
-fn winds_shown(screen: Str) -> List<Wind> {
-  (_, after_label) = screen.cut_text("Winds")
-  (arrows, _) = (after_label else "").cut_text("mail")
-  arrows.char_list().filter_map(reader.wind_of)
 }
 
 test "the next wind is the one that's highlighted" {
@@ -68,7 +51,7 @@ test "every turn shows the yard as it is, and the winds that are still to blow" 
       screen = driver.render_after_roll()
       to_come = winds[driver.app.game.past.size..]
       expect winds_shown(screen) == to_come and screen.contains("mail in {to_come.size} turn")
-      reader.expect_yard(screen, driver.app.game.yard, to_come[0])
+      expect_yard(screen, driver.app.game.yard, to_come[0])
       if rng.below(8) == 0 { driver.app.undo() } else { driver.app.play(random_move(edit rng)) }
     }
   }
@@ -80,7 +63,7 @@ test "the preview comes back, even if a turn is undone and played again as a rol
   _ = driver.render()
   driver.advance(each(roll_time / 2, roll_time))
   driver.press("u ")
-  reader.expect_yard(driver.render_after_roll(), driver.app.game.yard, Wind { toward: :south })
+  expect_yard(driver.render_after_roll(), driver.app.game.yard, Wind { toward: :south })
 }
 
 test "arrows, letters and capitals all step" {
@@ -170,13 +153,11 @@ test "Enter goes on after a win, except from the last level" {
 }
 
 test "a window that's too small for the map says so" {
-  var driver = Driver(built_in(0), (30, 12))
-  expect driver.render().contains("Make the window larger")
+  expect render_in((30, 12), built_in(0)).contains("Make the window larger")
 }
 
 test "a window that just fits the map shows it" {
-  var driver = Driver(built_in(levels.all.size - 1), each((46, 24), (80, 20)))
-  expect driver.render().contains("POST OFFICE")
+  expect render_in(each((46, 24), (80, 20)), built_in(levels.all.size - 1)).contains("POST OFFICE")
 }
 
 test "a window shows either the whole map and the whole forecast, or that it's too small" {
@@ -187,23 +168,9 @@ test "a window shows either the whole map and the whole forecast, or that it's t
       if screen.contains("Make the window larger.") { continue }
       expect (columns, rows, winds_shown(screen)) == (columns, rows, app.game.winds)
       expect screen.contains("POST OFFICE")
-      reader.expect_yard(screen, app.game.yard, app.game.winds[0], margin: 0)
+      expect_yard(screen, app.game.yard, app.game.winds[0], margin: 0)
     }
   }
-}
-
-// Whether two weeds that touched have come apart in the last turn.
-fn has_just_broken(game: Game) -> Bool {
-  turn = game.past.last() else return false
-  before = turn.before.weeds
-  rolled = wind.roll(game.yard.ground, before, game.winds[game.past.size - 1])
-  for a, weed in before {
-    for b, other in before {
-      if weed.touches(other) and not rolled[a].touches(rolled[b]) { return true }
-    }
-  }
-
-  false
 }
 
 fn warns_of_a_break(screen: Str) -> Bool {
@@ -344,8 +311,7 @@ test "the legend has each name beside its own picture" {
 
 test "the legend gives way to the margin where weeds hang over the edge" {
   columns = each(77, 78)
-  var driver = Driver(built_in(11), (columns, 24))
-  expect driver.render().contains("stop weeds") == (columns == 78)
+  expect render_in((columns, 24), built_in(11)).contains("stop weeds") == (columns == 78)
 }
 
 test "the screen says when the keeper is carrying a panel" {
@@ -404,7 +370,7 @@ test "the list marks the levels that were won, and no others" {
   expect screen_after(built_in(1), "wd d  l")
       .lines()
       .filter(line => line.contains("delivered"))
-      .map(line => line.words().list().join(" "))
+      .map(line => words_of(line))
     == ["2 Hooked delivered"]
 }
 
@@ -463,7 +429,7 @@ test "doing what the hints say, with the arrow keys, wins every level" {
 test "all of each page can be seen, however few colors there are" {
   var driver = Driver(built_in(levels.all.size - 1))
   driver.press(each("", "?", "l", "e", "h", "        "))
-  reader.expect_legible(driver.render_frame())
+  expect_legible(driver.render_frame())
 }
 
 test "the keys fit on the last row" {
@@ -543,14 +509,11 @@ test "a file's level has its own count, name, lesson and hints, and can be the l
 }
 
 test "Enter and the list reach each of a file's levels, and no others" {
-  file = porch + samples.porch_as("Stoop", "ssnn")
+  file = porch + porch_as("Stoop", "ssnn")
   expect status_line(screen_after(from_file(file), "ddd "))
     == "Delivered! Press Enter for the next stop."
   expect screen_after(from_file(file), each("ddd \r", "lsss\r")).contains("2/2  Stoop")
-  expect screen_after(from_file(file), "ddd l")
-    .words()
-    .list()
-    .join(" ")
+  expect words_of(screen_after(from_file(file), "ddd l"))
     .starts_with("THE MAIL ROUTE 1 Porch delivered 2 Stoop ↑↓ choose")
 }
 
@@ -573,13 +536,6 @@ test "the chosen level is in sight all the way down and up the longest list, whi
   }
 }
 
-// Counts the top left and the bottom right corners of weeds. The legend has a weed too, which a
-// short window may cut in half.
-fn expect_every_weed(screen: Str, game: Game) {
-  expect screen.count("⣰") == game.yard.weeds.size + screen.count("Tumbleweed")
-  expect screen.count("⠏") == game.yard.weeds.size + screen.count("hooks onto")
-}
-
 test "a file's level waits for a window with room for every weed that may go over the edge" {
   (size, fits) = each(((80, 20), false), ((80, 25), false), ((80, 26), true), ((80, 40), true))
   var driver = Driver(from_file(long_tail), size)
@@ -594,7 +550,7 @@ test "a file's level waits for a window with room for every weed that may go ove
 
   // Only this window has room for three cells on every side.
   if size.1 == 40 {
-    reader.expect_yard(screen, driver.app.game.yard, Wind { toward: :north }, margin: 3)
+    expect_yard(screen, driver.app.game.yard, Wind { toward: :north }, margin: 3)
   }
 }
 
@@ -647,11 +603,7 @@ test "a win by F is marked in the list, and Enter goes on" {
   won = "{up}{right}{right}f"
   expect status_line(screen_after(built_in(1), won)) == "Delivered! Press Enter for the next stop."
   expect after(built_in(1), "{won}f") == after(built_in(1), won)
-  expect screen_after(built_in(1), "{won}fl")
-    .words()
-    .list()
-    .join(" ")
-    .contains("2 Hooked delivered")
+  expect words_of(screen_after(built_in(1), "{won}fl")).contains("2 Hooked delivered")
   expect screen_after(built_in(1), "{won}fl\x1b\r").contains("3/12  Bad Company")
 }
 
@@ -910,15 +862,8 @@ test "whatever keys come with F, and however slowly, it plays no lit post that I
 test "the rules tell of F, and still fit" {
   var driver = Driver(App.new(), (80, each(23, 24)))
   screen = driver.render()
-  expect screen.words().list().join(" ").contains("F waits for the mail.")
+  expect words_of(screen).contains("F waits for the mail.")
   expect screen.contains("Each takes a turn.") and not screen.contains("…")
-}
-
-fn shows_map(screen: Str) -> Bool { screen.contains(art.keeper.bottom) }
-
-// Whether all of the text can be read, wherever its rows break.
-fn shows_whole(screen: Str, text: Str) -> Bool {
-  screen.words().list().join("").contains(text.words().list().join(""))
 }
 
 test "a narrow window shows the whole of an ending and of a hint, with the map" {
@@ -960,11 +905,6 @@ fn open_any_level(edit rng: random.Rng) -> App {
 fn any_width(app: App, edit rng: random.Rng) -> Int {
   least = board.size_of(app.game.yard.ground, app.margins()).0 + 2
   least + rng.below(if rng.below(2) == 0 { 12 } else { max(84 - least, 1) })
-}
-
-fn render_in(size: (Int, Int), take app: App) -> Text {
-  var driver = Driver(app, size)
-  driver.render()
 }
 
 // The shortest window of this width that shows the map as the game stands.
@@ -1071,9 +1011,9 @@ test "without color, the screen shows which weed is in the doorway, until it rol
   on_sand = art.weeds.map(sprite => (sprite.top + sprite.bottom).char_list())
   yard = from_file(twin(row)).game.yard
   before = screen_after(from_file(twin(row)), "")
-  expect not on_sand.has(reader.picture_at(before, yard, Cell { x: door_x, y: 2 }))
-  expect on_sand.has(reader.picture_at(before, yard, Cell { x: sand_x, y: 2 }))
+  expect not on_sand.has(picture_at(before, yard, Cell { x: door_x, y: 2 }))
+  expect on_sand.has(picture_at(before, yard, Cell { x: sand_x, y: 2 }))
   rolled = screen_after(from_file(twin(row)), " ")
-  expect on_sand.has(reader.picture_at(rolled, yard, Cell { x: each(2, 3), y: 3 }))
-  expect reader.picture_at(rolled, yard, Cell { x: door_x, y: 2 }) == "░".repeat(8).char_list()
+  expect on_sand.has(picture_at(rolled, yard, Cell { x: each(2, 3), y: 3 }))
+  expect picture_at(rolled, yard, Cell { x: door_x, y: 2 }) == "░".repeat(8).char_list()
 }
