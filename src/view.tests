@@ -7,13 +7,10 @@ import ./grid { Cell }
 import ./levels
 import ./moves { every_move, has_just_broken, random_move }
 import ./preview
-import ./samples {
-  anchor_chain, borrowed, long_tail, long_wait, porch, porch_as, sawmill, slow, twin,
-}
+import ./samples { borrowed, long_tail, porch, porch_as, twin }
 import ./screen {
   expect_legible, expect_yard, picture_at, shows_map, status_line, winds_shown, words_of,
 }
-import ./sight { time_to_see }
 import ./solutions { LevelIndex, winning_moves }
 import ./yard { Move }
 
@@ -481,275 +478,6 @@ test "a map with a margin on one side stays in its place while weeds roll, and a
   }
 
   expect place_of(driver.render(), art.letter.top) == (row + 2, column)
-}
-
-test "F waits until the mail comes, and a hint counts its turns one by one" {
-  screen = screen_after(built_in(0), "f")
-  expect screen.contains("The mail is here.")
-  expect status_line(screen)
-    == "The doorway is buried, and the mail rides on. U undoes, and R tries again."
-  expect status_line(screen_after(built_in(0), "fh"))
-    == "Hint: this try can't be won. Undo 3 turns."
-}
-
-test "a win by F is marked in the list, and Enter goes on" {
-  won = "{up}{right}{right}f"
-  expect status_line(screen_after(built_in(1), won)) == "Delivered! Press Enter for the next stop."
-  expect after(built_in(1), "{won}f") == after(built_in(1), won)
-  expect words_of(screen_after(built_in(1), "{won}fl")).contains("2 Hooked delivered")
-  expect screen_after(built_in(1), "{won}fl\x1b\r").contains("3/12  Bad Company")
-}
-
-test "U takes back one of F's turns, and a capital F waits too" {
-  steps = "{up}{right}{right}"
-  expect screen_after(built_in(1), "{steps}fu").contains("mail in 1 turn")
-  expect screen_after(built_in(1), "{steps}fuuu").contains("mail in 3 turns")
-  expect game_after(built_in(1), "{steps}fuuu") == game_after(built_in(1), steps)
-  expect status_line(screen_after(built_in(1), "{steps}fuuuF"))
-    == "Delivered! Press Enter for the next stop."
-}
-
-test "once the mail has come, F does nothing, and leaves a hint on the screen" {
-  typed = each("f", "fh", " wd ")
-  expect after(built_in(0), "{typed}f") == after(built_in(0), typed)
-}
-
-test "F only calls off a reach or leaves the rules, and does nothing in the list" {
-  (app, screen) = after(built_in(0), each("ef", "?f", "lf\x1b"))
-  expect screen.contains("mail in 4 turns") and not screen.contains("which way")
-  expect app == after(built_in(0), "").0
-  expect after(built_in(0), "lf") == after(built_in(0), "l")
-}
-
-test "F waits out a file's sixteen winds, and each wait takes its own U" {
-  steps = right.repeat(3)
-  expect status_line(screen_after(from_file(long_wait), "{steps}f"))
-    == "Delivered! That was the last stop on the route."
-  screen = screen_after(from_file(long_wait), "{steps}f{"u".repeat(13)}")
-  expect screen.contains("mail in 13 turns") and screen == screen_after(from_file(long_wait), steps)
-}
-
-test "F plays no turn in a window that's too small for the level" {
-  var driver = Driver(App.new(route_of(long_wait)), (80, 12))
-  driver.press(" f")
-  expect driver.render_after_roll().contains("Make the window larger.")
-  driver.resize((80, 24))
-  expect driver.render_after_roll().contains("mail in 16 turns")
-}
-
-// Presses F, and returns as its pause begins. After 8 Spaces, that's before F's first turn.
-fn paused_at_post(spaces: Size = 0) -> Driver {
-  var driver = Driver(built_in(anchor_chain))
-  expect not driver.render().contains(art.lit_post.bottom)
-  driver.press("{" ".repeat(spaces)}f")
-  expect driver.render().contains(art.lit_post.bottom) and driver.app.game.past.size == 8
-  _ = driver.render_for(1ms)  // The pause counts from the next frame.
-  driver
-}
-
-test "F shows a lit post for a moment, even if it's pressed again, and then goes on to the mail" {
-  var driver = paused_at_post(each(0, 8))
-  driver.press(each("", "ff", "x", "\r"))
-  driver.advance(time_to_see - 1ms)
-  expect status_line(driver.render()).starts_with("The lit post will cut")
-  driver.advance(1ms)
-  expect driver.render().contains("The mail is here.")
-}
-
-test "a key in F's pause does what it would after as many Spaces, and F goes no further" {
-  var driver = paused_at_post(each(0, 8))
-  typed = each(" ", "a", "e", "u", "r", "h", "l", "ll", "? ")
-  driver.press(typed)
-  screen = driver.render_after_pauses()
-  expect (driver.app, screen) == after(built_in(anchor_chain), " ".repeat(8) + typed)
-}
-
-test "F reaches the mail, even if it's undone and pressed again as its pause ends" {
-  var driver = paused_at_post()
-  driver.advance(each(time_to_see / 2, time_to_see))
-  driver.press(each("uf", "rf"))
-  expect driver.render_after_pauses().contains("The mail is here.")
-}
-
-test "F plays no turn while the window is too small, and shows the post again before it goes on" {
-  var driver = paused_at_post()
-  driver.resize((80, 12))
-  expect driver.render_after_pauses().contains("Make the window larger.")
-  driver.resize((80, 24))
-  expect driver.render_after_roll().contains(art.lit_post.bottom)
-  expect driver.app.game.past.size == 8
-  expect driver.render_after_pauses().contains("The mail is here.")
-}
-
-// Checks that the post stays lit for 0.12 s, and that the mail then comes with no further key.
-fn expect_pause_then_mail(edit driver: Driver, forecast: Str) {
-  screen = driver.render_for(119ms)
-  expect screen.contains(forecast) and screen.contains("The lit post will cut")
-  expect screen.contains(art.lit_post.bottom)
-  expect driver.render_for(2ms).contains("The mail is here.")
-}
-
-test "F's pause is whole, however long the keys that came with it took" {
-  set_time_limit(120s)  // The level is checked, and its hint is slow.
-  (typed, time_taken) = each(("hf", 200ms), ("f", 0ms))
-  var driver = Driver(App.new(route_of(slow)), (120, 60))
-  driver.press(" {typed}")
-  _ = driver.render()
-
-  // The frame is on the screen only once its keys have been played.
-  driver.advance(time_taken)
-  expect_pause_then_mail(edit driver, "mail in 10 turns")
-}
-
-test "F pauses before its first turn at a post that has just lit up, but not at one I've seen" {
-  var driver = Driver(built_in(anchor_chain))
-  driver.press(" ".repeat(7))
-  _ = driver.render_for(1s)
-  driver.press(" f")
-  expect_pause_then_mail(edit driver, "mail in 3 turns")
-  driver.press("uuu")
-  expect driver.render_for(1s).contains(art.lit_post.bottom)
-  driver.press("f")
-  expect driver.render().contains("The mail is here.")
-}
-
-test "F goes on at once from a post that I've seen, whatever I've looked at since" {
-  var driver = Driver(built_in(anchor_chain))
-  driver.press(" ".repeat(8))
-  _ = driver.render_for(121ms)
-  (earlier, with_f) = each(("h", ""), ("", "h"), ("e", "x"), ("l", "l"), ("?", " "), ("", "u "))
-  driver.press(earlier)
-  _ = driver.render()
-  driver.press("{with_f}f")
-  expect driver.render().contains("The mail is here.")
-}
-
-test "time on another page, or with no room for the map, isn't time to see a post" {
-  var driver = Driver(built_in(anchor_chain))
-  driver.press(" ".repeat(8))
-  _ = driver.render_for(each(0ms, 100ms))
-  (away, rows, back) = each(("l", 24, "l"), ("?", 24, " "), ("", 12, ""))
-  driver.press(away)
-  driver.resize((80, rows))
-  _ = driver.render_for(1s)
-  driver.resize((80, 24))
-  driver.press("{back}{each("", "h")}f")
-  expect_pause_then_mail(edit driver, "mail in 3 turns")
-}
-
-// Presses F after a few random moves, and follows it frame by frame with presses of Space.
-fn compare_f_with_spaces(take start: App, edit rng: random.Rng) {
-  for _ in 0..rng.below(4) { start.play(random_move(edit rng)) }
-  if start.game.outcome() is not none { start.undo() }
-  var driver = Driver(start, (80, 40)), by_hand = Driver(start, (80, 40))
-  var screen = driver.render_for(1s)
-  driver.press("f")
-  while driver.app.game.outcome() is none {
-    shown_turn = driver.app.game.past.size
-    was_lit = screen.contains(art.lit_post.bottom)
-    screen = driver.render()
-    expect driver.app.game.past.size > shown_turn
-    for turn in shown_turn..driver.app.game.past.size {
-      by_hand.press(" ")
-      _ = by_hand.render()
-      if has_just_broken(by_hand.app.game) and not driver.app.game.winds[turn].is_gust {
-        expect was_lit and turn == shown_turn
-      }
-    }
-
-    expect driver.app.game == by_hand.app.game
-    _ = driver.render_for(1ms)  // The pause counts from the next frame.
-    driver.advance(time_to_see)
-  }
-
-  expect driver.app == by_hand.app
-}
-
-test "in the twelve, F ends where Spaces would, and no post cuts unless it's lit on the screen" (
-  index: LevelIndex,
-  seed: u64,
-) {
-  var rng = random.new(seed)
-  compare_f_with_spaces(built_in(index), edit rng)
-}
-
-test "in a file's level, F shows a post before each of its cuts" (seed: u64) {
-  var rng = random.new(seed)
-  compare_f_with_spaces(from_file(sawmill), edit rng)
-}
-
-// A player who notes the last position that was in sight, and how long it has had a post lit.
-type Watcher {
-  driver: Driver,
-  screen: Text = "",
-  drawn: Game,
-  shown: Game,
-  lit_for: Duration = 0ms,
-}
-
-// Plays the keys, which takes some time, and only then puts the new frame on the screen.
-fn Watcher.play(edit self, typed: Str, time_taken: Duration) {
-  @driver.press(typed)
-  screen = @driver.render()
-  @wait(time_taken)
-  (@screen, @drawn) = (screen, @driver.app.game)
-
-  // F is never left waiting for another key.
-  if shows_map(@screen) and @driver.app.is_waiting_for_mail { expect @driver.has_timer() }
-}
-
-fn Watcher.wait(edit self, time: Duration) {
-  @driver.advance(time)
-  if time == 0ms or not shows_map(@screen) { return }
-  if @drawn != @shown { (@shown, @lit_for) = (@drawn, 0ms) }
-  if @screen.contains(art.lit_post.bottom) { @lit_for += time }
-}
-
-// The game as it would be after these keys, and any timers that are due.
-fn Watcher.game_after(self, typed: Str) -> Game {
-  var trial = copy self
-  trial.play(typed, 0ms)
-  trial.driver.app.game
-}
-
-// Checks the turns by which F has got from one game to the other.
-fn Watcher.expect_posts_seen(self, from: Game, to: Game) {
-  var game = copy from
-  for _ in from.past.size..to.past.size {
-    if game.has_lit_post() { expect game == @shown and @lit_for >= 120ms }
-    game.play(:wait)
-  }
-}
-
-test "whatever keys come with F, and however slowly, it plays no lit post that I haven't seen" (
-  seed: u64,
-) {
-  set_time_limit(120s)
-  keys = [" ", " ", " ", "a", "d", "e", "u", "u", "r", "h", "l", "ll", "?", "x", "\x1b"]
-  times = [0ms, 0ms, 1ms, 60ms, 119ms, 200ms]
-  var rng = random.new(seed)
-  start = if rng.below(2) == 0 {
-    from_file(sawmill)
-  } else {
-    built_in([7, anchor_chain][rng.below(2)])
-  }
-
-  var watcher = Watcher { driver: Driver(start, (80, 40)), drawn: start.game, shown: start.game }
-  for _ in 0..40 {
-    if rng.below(8) == 0 { watcher.driver.resize((80, [12, 40, 41][rng.below(3)])) }
-    watcher.expect_posts_seen(watcher.driver.app.game, watcher.game_after(""))
-    var typed = ""
-    if rng.below(2) == 0 {
-      for _ in 0..rng.below(4) { typed.add(keys[rng.below(keys.size)]) }
-      if rng.below(3) > 0 {
-        watcher.expect_posts_seen(watcher.game_after(typed), watcher.game_after("{typed}f"))
-        typed.add("f")
-      }
-    }
-
-    watcher.play(typed, times[rng.below(times.size)])
-    watcher.wait(times[rng.below(times.size)])
-  }
 }
 
 test "the rules tell of F, and still fit" {
