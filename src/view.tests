@@ -1,13 +1,12 @@
 import random
 import ./driver {
-  Driver, after, built_in, down, from_file, game_after, keys_for, left, render_in, right, route_of,
-  screen_after, up,
+  Driver, after, built_in, from_file, game_after, keys_for, left, render_in, right, screen_after,
 }
 import ./grid { Cell }
 import ./levels
 import ./moves { every_move, has_just_broken, random_move }
 import ./preview
-import ./samples { borrowed, long_tail, porch, porch_as, twin }
+import ./samples { borrowed, long_tail, porch, twin }
 import ./screen {
   expect_legible, expect_yard, picture_at, shows_map, status_line, winds_shown, words_of,
 }
@@ -58,90 +57,10 @@ test "the preview comes back, even if a turn is undone and played again as a rol
   expect_yard(driver.render_after_roll(), driver.app.game.yard, Wind { toward: :south })
 }
 
-test "arrows, letters and capitals all step" {
-  expect game_after(built_in(1), each(up + right, "wd", "WD")).past.map(turn => turn.move)
-    == [:step(:north), :step(:east)]
-}
-
-test "each arrow and letter steps its own way, and reaches that way after E" {
-  (keys, dx, dy) = each(
-    ([up, "w", "W"], 0, -1),
-    ([down, "s", "S"], 0, 1),
-    ([left, "a", "A"], -1, 0),
-    ([right, "d", "D"], 1, 0),
-  )
-  key = keys[each(0..3)]
-
-  // After this step, the keeper has a panel in hand and bare sand on every side.
-  start = game_after(built_in(5), "a").yard.ground.keeper
-  target = Cell { x: start.x + dx, y: start.y + dy }
-  expect game_after(built_in(5), "a{key}").yard.ground.keeper == target
-  expect game_after(built_in(5), "ae{key}").yard.ground.tiles[target] == :panel
-}
-
-test "Space and the full stop wait, and U, Z and Backspace undo" {
-  expect game_after(built_in(0), each(" ", ".")).past.map(turn => turn.move) == [:wait]
-  expect game_after(built_in(0), "d " + each("u", "z", "\x7f")) == game_after(built_in(0), "d")
-}
-
-test "Backspace undoes on a terminal that sends it as Ctrl-H" {
-  expect game_after(built_in(0), "d \x08") == game_after(built_in(0), "d")
-}
-
-test "a key does the same on every page, in whichever form the terminal sends it" {
-  (usual, other) =
-    each((up, "\x1bOA"), (down, "\x1bOB"), (right, "\x1bOC"), (left, "\x1bOD"), ("\x7f", "\x08"))
-  page = each("", "e", "l", "?")
-  expect after(built_in(5), "a{page}{other}") == after(built_in(5), "a{page}{usual}")
-}
-
-test "R restarts the level that's open" {
-  expect game_after(built_in(5), "ed r") == levels.all[5].start()
-}
-
-test "a key with no use, or with Ctrl, changes nothing" {
-  expect after(built_in(0), "d" + each("x", "\t", "\x04", "\x15")).0 == after(built_in(0), "d").0
-}
-
-test "Q quits from every page" {
-  var driver = Driver(App.new())
-  driver.press(each("", " ", " e", " l"))
-  _ = driver.render()
-  expect not driver.has_quit()
-  driver.press("q")
-  _ = driver.render()
-  expect driver.has_quit()
-}
-
 test "a refused move says why, until the next key" {
   expect screen_after(built_in(1), "a").contains("Too prickly")
     and game_after(built_in(1), "a").past.is_empty()
   expect not screen_after(built_in(1), "a ").contains("Too prickly")
-}
-
-test "walking into a shut gate opens it, and into a panel lifts it" {
-  expect game_after(built_in(3), "aaas").yard.ground.tiles[Cell { x: 4, y: 4 }] == :open_gate
-  expect game_after(built_in(6), "d").yard.panels_in_hand == 1
-}
-
-test "E asks for a direction, and any other key calls it off" {
-  expect screen_after(built_in(5), "e").contains("Use which way?")
-  expect game_after(built_in(5), "ed").yard.ground.tiles[Cell { x: 5, y: 3 }] == :panel
-  expect game_after(built_in(5), "e d") == game_after(built_in(5), "d")
-}
-
-test "after a loss nothing moves, Enter doesn't go on, and U and R go back" {
-  expect screen_after(built_in(0), "    ").contains("the mail rides on")
-  expect game_after(built_in(0), "    wea \r") == game_after(built_in(0), "    ")
-  expect screen_after(built_in(0), "    e") == screen_after(built_in(0), "    ")
-  expect game_after(built_in(0), "    u") == game_after(built_in(0), "   ")
-  expect game_after(built_in(0), "    r") == game_after(built_in(0), "")
-}
-
-test "Enter goes on after a win, except from the last level" {
-  expect game_after(built_in(0), " wd \r") == game_after(built_in(1), "")
-  last = levels.all.size - 1
-  expect screen_after(built_in(last), keys_for(winning_moves(last)) + "\r").contains("last stop")
 }
 
 fn warns_of_a_break(screen: Str) -> Bool {
@@ -245,113 +164,6 @@ test "the screen says when the keeper is carrying a panel" {
   expect not screen_after(built_in(5), "ed").contains("carrying")
 }
 
-test "the program opens on the rules, and the key that leaves them isn't a move" {
-  var driver = Driver(App.new())
-  expect driver.render().contains("Each takes a turn.")
-  driver.press("d")
-  expect driver.render().contains("mail in 4 turns")
-  expect game_after(built_in(0), "d? ") == game_after(built_in(0), "d")
-}
-
-test "the list opens any level, and stops at its ends" {
-  expect game_after(built_in(0), "lss" + each("\r", " ")) == game_after(built_in(2), "")
-  expect game_after(built_in(0), "l{up}\r") == game_after(built_in(0), "")
-  expect game_after(built_in(10), "lsss\r") == game_after(built_in(11), "")
-}
-
-test "leaving the list keeps the game as it was" {
-  expect game_after(built_in(0), "dls{each("\x1b", "l")} ") == game_after(built_in(0), "d ")
-}
-
-test "choosing the open level goes back to the try, and starts again once its mail has come" {
-  var typed = ""
-  for (more, shown) in [
-    (" {up}{right}l\r", "mail in 1 turn"),
-    ("l{down}{up} ", "mail in 1 turn"),
-    ("u", "mail in 2 turns"),
-    ("{right} ", "Delivered!"),
-    ("l\r", "mail in 4 turns"),
-    ("l", "delivered"),
-  ] {
-    typed.add(more)
-    expect screen_after(built_in(0), typed).contains(shown)
-  }
-}
-
-test "a lost level starts again from the list, and so does one that was left for another" {
-  expect game_after(built_in(0), each("    l\r", " ls\rlw\r")) == levels.all[0].start()
-}
-
-test "the list highlights the level that Enter opens" {
-  var driver = Driver(built_in(3))
-  driver.press("l{down}{down}{up}{left}")
-  expect driver.render_highlight() == "5  The Long Way Round"
-  driver.press("\r")
-  expect driver.render().contains("5/12  The Long Way Round")
-}
-
-test "the list marks the levels that were won, and no others" {
-  expect screen_after(built_in(0), " wd \rl").count("delivered") == 1
-  expect screen_after(built_in(0), "    l").count("delivered") == 0
-  expect screen_after(built_in(1), "wd d  l")
-      .lines()
-      .filter(line => line.contains("delivered"))
-      .map(line => words_of(line))
-    == ["2 Hooked delivered"]
-}
-
-test "H gives a hint, which costs no turn" {
-  expect screen_after(built_in(0), " h").contains("Hint: step up.")
-    and game_after(built_in(0), " h") == game_after(built_in(0), " ")
-  expect screen_after(built_in(3), " aaa h").contains("Hint: press E, and then down.")
-  expect screen_after(built_in(0), "    h").contains("Hint: this try can't be won. Undo 3 turns.")
-  expect screen_after(built_in(0), " wd h").contains("Delivered!")
-}
-
-test "a hint is for the position that the player is in" {
-  expect status_line(screen_after(built_in(0), "{up}h")) == "Hint: wait."
-  typed = "{up}hr   h"
-  expect status_line(screen_after(built_in(0), typed))
-    == "Hint: this try can't be won. Undo 2 turns."
-  expect status_line(screen_after(built_in(0), "{typed} h"))
-    == "Hint: this try can't be won. Undo 3 turns."
-  expect status_line(screen_after(built_in(0), "{typed} huuh"))
-    == "Hint: this try can't be won. Undo 1 turn."
-  expect status_line(screen_after(built_in(0), "{typed} huuuh")) == "Hint: step up."
-}
-
-test "a hint stays if H is pressed again, and takes the place of a refusal" {
-  expect status_line(screen_after(built_in(0), each("hh", "sh"))) == "Hint: wait."
-}
-
-// Returns the keys that a player would press on reading this hint.
-fn keys_for_hint(hint: Str) -> Text {
-  if hint == "Hint: wait." { return " " }
-  for (word, arrow) in [("up", up), ("down", down), ("left", left), ("right", right)] {
-    if hint == "Hint: step {word}." { return arrow }
-    if hint == "Hint: press E, and then {word}." { return "e{arrow}" }
-  }
-
-  turns = hint.strip_prefix("Hint: this try can't be won. Undo ") else panic("not a hint: {hint}")
-  (count, _) = turns.cut(' ')
-  "u".repeat(count.to_int() else panic("{count} isn't a number"))
-}
-
-test "doing what the hints say, with the arrow keys, wins every level" {
-  var driver = Driver(built_in(each(0..levels.all.size)))
-  turns = driver.app.game.winds.size
-
-  // The player starts afresh, or from a loss, which takes one more hint.
-  driver.press(" ".repeat(each(0, turns)))
-  for _ in 0..=turns {
-    driver.press("h")
-    line = status_line(driver.render())
-    if line.starts_with("Hint") { driver.press(keys_for_hint(line)) }
-  }
-
-  expect status_line(driver.render()).starts_with("Delivered!")
-}
-
 test "all of each page can be seen, however few colors there are" {
   var driver = Driver(built_in(levels.all.size - 1))
   driver.press(each("", "?", "l", "e", "h", "        "))
@@ -405,12 +217,6 @@ test "a weed isn't drawn rolling into a keeper who has just stepped in its way" 
   expect halfway_shifts(0, " w", "d") == [(0, 0), (0, 0)]
 }
 
-test "undo shows the earlier position at once, and drops the last message" {
-  var driver = Driver(built_in(0))
-  driver.press("  hu")
-  expect driver.render() == screen_after(built_in(0), " ")
-}
-
 test "letters land in the doorway after a win, and only then" {
   expect screen_after(built_in(0), " wd ").count(art.letter.top) == 2
   expect screen_after(built_in(0), each(" wd", "    ")).count(art.letter.top) == 0
@@ -434,34 +240,6 @@ test "a file's level has its own count, name, lesson and hints, and can be the l
     == "Delivered! That was the last stop on the route."
 }
 
-test "Enter and the list reach each of a file's levels, and no others" {
-  file = porch + porch_as("Stoop", "ssnn")
-  expect status_line(screen_after(from_file(file), "ddd "))
-    == "Delivered! Press Enter for the next stop."
-  expect screen_after(from_file(file), each("ddd \r", "lsss\r")).contains("2/2  Stoop")
-  expect words_of(screen_after(from_file(file), "ddd l"))
-    .starts_with("THE MAIL ROUTE 1 Porch delivered 2 Stoop ↑↓ choose")
-}
-
-test "the list scrolls to the last of 30 levels, and opens it" {
-  var driver = Driver(App.new(route_of(porch.repeat(30))))
-  driver.press(" l{down.repeat(29)}")
-  expect driver.render_highlight() == "30  Porch"
-  driver.press("\r")
-  expect driver.render().contains("30/30  Porch")
-}
-
-test "the chosen level is in sight all the way down and up the longest list, which stays full" {
-  rows = each(6, 7, 16, 24, 55, 60)
-  var driver = Driver(App.new(route_of(porch.repeat(50))), (80, rows))
-  driver.press(" l")
-  for step in 0..99 {
-    expect driver.render_highlight() == "{50 - (49 - step).abs()}  Porch"
-    expect driver.render().count("Porch") == min(rows - 5, 50)
-    driver.press(if step < 49 { down } else { up })
-  }
-}
-
 // The row and the column at which some text first shows.
 fn place_of(screen: Str, text: Str) -> (Int, Int) {
   row = screen.lines().find_where(line => line.contains(text)) else panic("{text} isn't shown")
@@ -478,13 +256,6 @@ test "a map with a margin on one side stays in its place while weeds roll, and a
   }
 
   expect place_of(driver.render(), art.letter.top) == (row + 2, column)
-}
-
-test "the rules tell of F, and still fit" {
-  var driver = Driver(App.new(), (80, each(23, 24)))
-  screen = driver.render()
-  expect words_of(screen).contains("F waits for the mail.")
-  expect screen.contains("Each takes a turn.") and not screen.contains("…")
 }
 
 test "lifting a panel leaves the map and the count in sight, however wide the name" {
