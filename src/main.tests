@@ -53,15 +53,15 @@ test "Porch checks ok with no terminal, whichever way its lines end" {
     == (0, "1. Porch: ok eee.\n", "")
 }
 
-const mixed = porch + porch_as("Calm", "s") + porch_as("Stuck", "n")
+const mixed = porch + porch_as("Calm", "s") + porch_as("Buried", "n")
 
 test "a check gives each level's verdict, and fails unless all are ok" {
   expect run("--check porch.txt", mixed)
-    == (1, "1. Porch: ok eee.\n2. Calm: won by standing still\n3. Stuck: can't be won\n", "")
+    == (1, "1. Porch: ok eee.\n2. Calm: won by standing still\n3. Buried: can't be won\n", "")
 }
 
 test "a check fails even if the last level is ok" {
-  expect run("--check porch.txt", porch_as("Stuck", "n") + porch).0 == 1
+  expect run("--check porch.txt", porch_as("Buried", "n") + porch).0 == 1
 }
 
 test "with no file, the twelve are checked" {
@@ -103,7 +103,7 @@ test "a file whose levels are all ok is played" {
 
 test "a file with a level that isn't ok gets just those levels' lines, and the screen is left alone" {
   expect run("porch.txt", mixed)
-    == (1, "", "2. Calm: won by standing still\n3. Stuck: can't be won\n")
+    == (1, "", "2. Calm: won by standing still\n3. Buried: can't be won\n")
 }
 
 const readme: [u8] = embed "../README.md"

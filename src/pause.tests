@@ -4,7 +4,8 @@ import ./app { App }
 import ./art
 import ./driver { Driver, after, built_in, from_file, route_of }
 import ./game { Game }
-import ./samples { anchor_chain, sawmill, slow }
+import ./grid { Cell }
+import ./samples { anchor_chain, sawmill, slow, stuck }
 import ./screen { shows_map, status_line }
 import ./sight { time_to_see }
 
@@ -149,6 +150,22 @@ test "time on another page, or with no room for the map, isn't time to see a pos
   driver.resize((80, 24))
   driver.press("{back}{each("", "h")}f")
   expect_pause_then_mail(edit driver, "mail in 3 turns")
+}
+
+test "F pauses on every turn at a lit post that can't cut, and still reaches the mail" {
+  var driver = Driver(from_file(stuck))
+  _ = driver.render_for(1s)
+  driver.press("f")
+  for turns in reverse 5..=15 {
+    for screen in [driver.render(), driver.render_for(120ms)] {
+      expect screen.contains("mail in {turns} turns") and screen.contains(art.lit_post.bottom)
+    }
+
+    driver.advance(1ms)
+  }
+
+  expect driver.render().contains("The mail is here.")
+  expect [7, 8].all(x => driver.app.game.yard.weeds.has(Cell { x, y: 2 }))
 }
 
 test "whatever keys come with F, and however slowly, it plays no lit post that I haven't seen" (

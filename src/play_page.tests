@@ -1,12 +1,12 @@
 import random
 import ./app { App }
 import ./art
-import ./driver { Driver, built_in, from_file, game_after, screen_after }
+import ./driver { Driver, built_in, from_file, game_after, render_in, screen_after }
 import ./grid { Cell }
 import ./levels
 import ./moves { every_move, has_just_broken, random_move }
-import ./samples { long_tail, twin }
-import ./screen { expect_yard, picture_at, winds_shown }
+import ./samples { long_tail, porch, twin }
+import ./screen { expect_yard, picture_at, winds_shown, words_of }
 import ./solutions { LevelIndex }
 import ./view { roll_time }
 import ./wind { Wind }
@@ -81,6 +81,15 @@ test "without color, the screen shows which weed is in the doorway, until it rol
 test "letters land in the doorway after a win, and only then" {
   expect screen_after(built_in(0), " wd ").count(art.letter.top) == 2
   expect screen_after(built_in(0), each(" wd", "    ")).count(art.letter.top) == 0
+}
+
+test "a lesson has two rows, and ends in an ellipsis if it needs more" {
+  lesson = "Keep it out." + " Keep it out.".repeat(9)
+  app = from_file(porch.replace("Keep it out.", lesson))
+  expect words_of(render_in((80, 30), app)).contains(lesson)
+  narrow = render_in((40, 30), app)
+  rows = narrow.lines().filter(line => line.contains("Keep it out"))
+  expect rows.size == 2 and rows[1].trim() == "Keep it out. Keep it out. Keep it out…"
 }
 
 test "the keys fit on the last row" {

@@ -13,6 +13,9 @@ pub fn porch_as(name: Str, winds: Str) -> Text {
 
 pub const porch: Text = porch_as("Porch", "ssnn")
 
+// The panel is to the keeper's left.
+pub const porch_with_panel: Text = porch.replace("K......", "PK.....")
+
 // It has as many winds as a level may.
 pub const long_wait: Text = porch_as("Long Wait", "ssnnnnnnnnnnnnnn")
 
@@ -58,6 +61,17 @@ pub const sawmill = """
   .......!.
   .........
   .........
+  """
+
+// Its post is lit for 12 turns, but can't cut, since a cactus holds the rest of the clump.
+pub const stuck = """
+  level: Stuck
+  winds: ssssssssssssnnnn
+  ..###.....
+  ..#D#.####
+  ...O..#oo#
+  K.....#!Y#
+  ...Y..####
   """
 
 // There's a panel to the keeper's left, and the map takes every row that 80 by 24 has for it.
