@@ -93,6 +93,16 @@ test "a file that can't be read is reported" {
     == (2, "", "gone.txt: no such file or folder\n")
 }
 
+test "an unknown option or a second file is refused" {
+  (arguments, reason) =
+    each(("--chek", "unknown option --chek"), ("porch.txt porch.txt", "too many arguments"))
+  (code, output, _) = run(arguments, porch)
+  expect (code, output) == (2, "")
+
+  // The log goes to standard error, but has a fake of its own.
+  expect Log.lines.any(line => line.contains(reason))
+}
+
 test "a file whose levels are all ok is played" {
   run_as_written()
   Stdin.after(1s, " ")
