@@ -1,5 +1,4 @@
 // Plays every level of the built program, PROGRAM, on a terminal of its own, tries F, and quits.
-import settings
 import ./player { Player }
 
 const winning_keys: List<Text> = [
@@ -18,8 +17,7 @@ const winning_keys: List<Text> = [
 ]
 
 fn main() {
-  program = settings.program("PROGRAM") else panic("PROGRAM isn't set")
-  var player = Player.start(program, 80, 24)
+  var player = Player.on_built_in()
   player.wait_for("Any key")
   for at, keys in winning_keys {
     player.press("\r")
