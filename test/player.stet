@@ -37,10 +37,11 @@ pub fn Player.press(self, keys: Str) {
   terminal.add(keys.bytes)
 }
 
-pub fn Player.wait_for(edit self, text: Str) {
+// It panics if the program stays silent for as long as `patience`.
+pub fn Player.wait_for(edit self, text: Str, patience: Duration = 10s) {
   terminal = Exec.stream(@child, :input) else panic("it has no terminal")
   while not @screen.frame(0).text().contains(text) {
-    output = tasks.limit_waits(10s, () => terminal.next()) catch _ { none }
+    output = tasks.limit_waits(patience, () => terminal.next()) catch _ { none }
     _ = @screen.push(output else panic("it didn't show {text}, but {@screen.frame(0).text()}"))
   }
 }
