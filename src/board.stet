@@ -9,6 +9,11 @@ import ./yard { Yard }
 
 const sign = "POST OFFICE"
 
+pub type Scene =
+  | at_rest
+  | mid_roll(from: [Cell], blowing: Wind)  // The weeds are still on their way from these cells.
+  | delivered
+
 // The screen position of the map's top left corner.
 type Origin { column: Int, row: Int }
 
@@ -17,7 +22,7 @@ fn Origin.locate(self, cell: Cell) -> (Int, Int) {
 }
 
 // The columns and rows that the map takes, with these margins.
-pub fn size_of(ground: Ground, margins: Margins = Margins {}) -> (Int, Int) {
+pub fn size_of(ground: Ground, margins: Margins) -> (Int, Int) {
   corner = ground.tiles.keys().last() else panic("a map has cells")
   (
     (margins.left + corner.x + 1 + margins.right) * cell_columns,
@@ -25,62 +30,31 @@ pub fn size_of(ground: Ground, margins: Margins = Margins {}) -> (Int, Int) {
   )
 }
 
-pub fn draw(edit frame: Frame, yard: Yard, preview: Preview?, margins: Margins = Margins {}) {
-  origin = draw_ground(edit frame, yard.ground, margins)
-  for weed in yard.weeds {
-    place(edit frame, origin, yard.ground, weed, weed_sprite(yard.ground, yard.weeds, weed))
-  }
-
-  if preview is some(shown) {
-    light_posts(edit frame, yard, shown, margins)
-    draw_preview(edit frame, origin, yard, shown)
-  }
-}
-
-pub fn light_posts(edit frame: Frame, yard: Yard, preview: Preview, margins: Margins) {
+// `preview` is of the next wind, and is none once there's no wind left.
+pub fn draw(edit frame: Frame, yard: Yard, preview: Preview?, scene: Scene, margins: Margins) {
   origin = origin_in(frame, yard.ground, margins)
-  for post in preview.cutting_posts(yard) {
-    place(edit frame, origin, yard.ground, post, art.lit_post)
-  }
-}
-
-// Draws the weeds halfway to where the wind takes them, so that the eye can follow which ones roll.
-pub fn draw_mid_roll(
-  edit frame: Frame,
-  ground: Ground,
-  weeds: [Cell],
-  blowing: Wind,
-  margins: Margins = Margins {},
-) {
-  origin = draw_ground(edit frame, ground, margins)
-  for at, landed in wind.roll(ground, weeds, blowing) {
-    (from_column, from_row) = origin.locate(weeds[at])
-    (to_column, to_row) = origin.locate(landed)
-    sprite = weed_sprite(ground, weeds, weeds[at], is_rolling: landed != weeds[at])
-    sprite.draw(
-      edit frame,
-      (from_column + to_column) / 2,
-      (from_row + to_row) / 2,
-      floor_color(ground, weeds[at]),
-    )
-  }
-}
-
-// Lays the mail on each cell of the doorway but the keeper's.
-pub fn draw_delivered(edit frame: Frame, yard: Yard, margins: Margins = Margins {}) {
-  draw(edit frame, yard, none, margins)
-  origin = origin_in(frame, yard.ground, margins)
-  for cell, tile in yard.ground.tiles {
-    if tile is :doorway and cell != yard.ground.keeper {
-      place(edit frame, origin, yard.ground, cell, art.letter)
+  draw_ground(edit frame, origin, yard.ground)
+  match scene {
+    :at_rest => {
+      draw_weeds(edit frame, origin, yard)
+      if preview is some(shown) { draw_preview(edit frame, origin, yard, shown) }
+    }
+    :mid_roll(from, blowing) => draw_mid_roll(edit frame, origin, yard.ground, from, blowing)
+    :delivered => {
+      draw_weeds(edit frame, origin, yard)
+      draw_letters(edit frame, origin, yard.ground)
     }
   }
+
+  // A post has to be shown before it cuts, and the next key may come before the weeds are at rest.
+  // So the posts are lit in every scene.
+  if preview is some(shown) { light_posts(edit frame, origin, yard, shown) }
 }
 
 fn origin_in(frame: Frame, ground: Ground, margins: Margins) -> Origin {
   // If there's room for the map and its margins, all of them are inside the frame.
   claim if size_of(ground, margins) returns needed
-      and size_of(ground) returns map
+      and size_of(ground, Margins {}) returns map
       and frame.columns >= needed.0
       and frame.rows >= needed.1 {
     result.column >= margins.left * cell_columns
@@ -96,16 +70,50 @@ fn origin_in(frame: Frame, ground: Ground, margins: Margins) -> Origin {
   }
 }
 
-fn draw_ground(edit frame: Frame, ground: Ground, margins: Margins) -> Origin {
+fn draw_ground(edit frame: Frame, origin: Origin, ground: Ground) {
   art.fill_with_night(edit frame)
-  origin = origin_in(frame, ground, margins)
   for cell, tile in ground.tiles {
     place(edit frame, origin, ground, cell, art.tile_sprite(tile))
   }
 
   draw_sign(edit frame, origin, ground)
   place(edit frame, origin, ground, ground.keeper, art.keeper)
-  origin
+}
+
+fn draw_weeds(edit frame: Frame, origin: Origin, yard: Yard) {
+  for weed in yard.weeds {
+    place(edit frame, origin, yard.ground, weed, weed_sprite(yard.ground, yard.weeds, weed))
+  }
+}
+
+// Draws the weeds halfway to where the wind takes them, so that the eye can follow which ones roll.
+fn draw_mid_roll(edit frame: Frame, origin: Origin, ground: Ground, weeds: [Cell], blowing: Wind) {
+  for at, landed in wind.roll(ground, weeds, blowing) {
+    (from_column, from_row) = origin.locate(weeds[at])
+    (to_column, to_row) = origin.locate(landed)
+    sprite = weed_sprite(ground, weeds, weeds[at], is_rolling: landed != weeds[at])
+    sprite.draw(
+      edit frame,
+      (from_column + to_column) / 2,
+      (from_row + to_row) / 2,
+      floor_color(ground, weeds[at]),
+    )
+  }
+}
+
+// Lays the mail on each cell of the doorway but the keeper's.
+fn draw_letters(edit frame: Frame, origin: Origin, ground: Ground) {
+  for cell, tile in ground.tiles {
+    if tile is :doorway and cell != ground.keeper {
+      place(edit frame, origin, ground, cell, art.letter)
+    }
+  }
+}
+
+fn light_posts(edit frame: Frame, origin: Origin, yard: Yard, preview: Preview) {
+  for post in preview.cutting_posts(yard) {
+    place(edit frame, origin, yard.ground, post, art.lit_post)
+  }
 }
 
 // Lights the weeds that a post tears off, and puts arrows in each empty cell that a weed is about
@@ -140,8 +148,9 @@ fn floor_color(ground: Ground, cell: Cell) -> Color {
   if tile is :doorway { art.mat } else { art.sand }
 }
 
-// Hooked weeds share a background, so that a clump looks like one shape. The doorway still shows
-// through, and a weed that hangs over the edge is pale against the dark.
+// Hooked weeds share a background, so that a clump looks like one shape, and a weed that hangs over
+// the edge is pale against the dark. The doorway shows through a weed that's in it, unless the weed
+// `is_rolling` out, when it would seem to take the doorway along.
 fn weed_sprite(ground: Ground, weeds: [Cell], weed: Cell, is_rolling: Bool = false) -> Sprite {
   sprite = art.weeds[(weed.x + weed.y).floor_mod(art.weeds.size)]
   tile = ground.tiles.get(weed) else return Sprite { ..sprite, color: art.dust }

@@ -3,10 +3,14 @@ import ./ground { Tile }
 import ./random_maps { random_line }
 import ./screen
 
-fn picture(yard: Yard, size: (Int, Int), next: Wind? = none) -> List<Text> {
+fn frame_of(yard: Yard, size: (Int, Int), next: Wind? = none, scene: Scene = :at_rest) -> Frame {
   var frame = Frame.new(size)
-  draw(edit frame, yard, next.map(wind => preview.of(yard, wind)))
-  frame.text().lines().map(line => "{line.trim_end()}")
+  draw(edit frame, yard, next.map(wind => preview.of(yard, wind)), scene, Margins {})
+  frame
+}
+
+fn picture(yard: Yard, size: (Int, Int), next: Wind? = none) -> List<Text> {
+  frame_of(yard, size, next).text().lines().map(line => "{line.trim_end()}")
 }
 
 test "a yard is drawn with its sign, its weeds and its keeper" {
@@ -67,20 +71,16 @@ test "all that's drawn of any yard can be seen, however few colors there are" (
   winds: (Wind, Wind),
 ) {
   yard = random_yard(seed, winds.0)
-  var frame = Frame.new((28, 14))
-  draw(edit frame, yard, preview.of(yard, winds.1))
-  screen.expect_legible(frame)
-  draw_mid_roll(edit frame, yard.ground, yard.weeds, winds.1)
-  screen.expect_legible(frame)
-  draw_delivered(edit frame, yard)
-  screen.expect_legible(frame)
+  screen.expect_legible(frame_of(yard, (28, 14), winds.1))
+  screen.expect_legible(frame_of(yard, (28, 14), scene: :mid_roll(yard.weeds, winds.1)))
+  screen.expect_legible(frame_of(yard, (28, 14), scene: :delivered))
 }
 
 // The style at the top left of each weed, in reading order.
 fn weed_styles(line: Str) -> List<Style> {
   yard = yard_of(line)
-  var frame = Frame.new(size_of(yard.ground)), styles = List<Style>()
-  draw(edit frame, yard, preview.of(yard, Wind { toward: :east }))
+  frame = frame_of(yard, size_of(yard.ground, Margins {}), Wind { toward: :east })
+  var styles = List<Style>()
   for row in frame.runs() {
     for run in row { styles.grow_by(run.text.count("⣰"), run.style) }
   }
@@ -101,24 +101,21 @@ test "with 16 colors, a weed that a post tears off and a gust's arrows can still
   (line, next) =
     each(("o!. o.K", Wind { toward: :east }), ("o.K", Wind { toward: :east, is_gust: true }))
   yard = yard_of(line)
-  var frame = Frame.new(size_of(yard.ground))
-  draw(edit frame, yard, preview.of(yard, next))
+  frame = frame_of(yard, size_of(yard.ground, Margins {}), next)
   seen = screen.visible_text(frame, :ansi16)
   expect (seen.count("⣰"), seen.contains("⇒⇒")) == (yard.weeds.size, next.is_gust)
 }
 
 test "a weed that rolls out of the doorway doesn't take it along" {
   yard = yard_of("KO.")
-  var frame = Frame.new((12, 2))
-  draw_mid_roll(edit frame, yard.ground, yard.weeds, Wind { toward: :east })
+  frame = frame_of(yard, (12, 2), scene: :mid_roll(yard.weeds, Wind { toward: :east }))
   expect frame.text().lines()[1].trim_end() == "(••)░░⠹⣮⣳⠏"
 }
 
 test "a letter doesn't cover a keeper who stands in the doorway" {
-  var yard = yard_of("K__"), frame = Frame.new((12, 2))
+  var yard = yard_of("K__")
   yard.act(:step(:east))
-  draw_delivered(edit frame, yard)
-  expect frame.text().lines()[0] == `    ▄██▄|\/|`
+  expect frame_of(yard, (12, 2), scene: :delivered).text().lines()[0] == `    ▄██▄|\/|`
 }
 
 test "every picture fills one cell, and no two are alike without color" {
@@ -140,9 +137,8 @@ test "without color, a weed at rest in a doorway looks like a weed, but like non
 ) {
   var yard = yard_of(random_line(seed, "....ooooOOOO_!!#Yg"))
   yard.blow(winds.0)
-  var still = Frame.new((28, 14)), rolling = Frame.new((28, 14))
-  draw(edit still, yard, preview.of(yard, winds.1))
-  draw_mid_roll(edit rolling, yard.ground, yard.weeds, winds.1)
+  still = frame_of(yard, (28, 14), winds.1)
+  rolling = frame_of(yard, (28, 14), scene: :mid_roll(yard.weeds, winds.1))
 
   // A weed that's held is at rest even while the others roll.
   var in_doorway = Set<List<Char>>(), elsewhere = Set<List<Char>>()

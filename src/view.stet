@@ -3,7 +3,7 @@ import extra/term_ui as ui
 import extra/tui { Frame, Run, Style }
 import ./app { App }
 import ./art { alarm, bright, good, muted, plain }
-import ./board
+import ./board { Scene }
 import ./game { Game }
 import ./keys
 import ./legend
@@ -202,7 +202,15 @@ fn board_and_legend(app: App) -> Bool {
       return ui.overlay(:center, () => ui.text("Make the window larger.", style: alarm))
     }
 
-    ui.canvas((edit frame) => draw_board(edit frame, app))
+    ui.canvas(
+      (edit frame) => board.draw(
+        edit frame,
+        app.game.yard,
+        app.game.preview(),
+        scene_of(app),
+        app.margins(),
+      )
+    )
     if columns >= map_columns + 2 * art.cell_columns + legend.columns {
       ui.canvas(
         width: :fixed(legend.columns),
@@ -214,26 +222,13 @@ fn board_and_legend(app: App) -> Bool {
   fits
 }
 
-fn draw_board(edit frame: Frame, app: App) {
-  (game, margins) = (app.game, app.margins())
+fn scene_of(app: App) -> Scene {
+  game = app.game
   if app.is_mid_roll and game.past.last() is some(turn) {
-    board.draw_mid_roll(
-      edit frame,
-      game.yard.ground,
-      turn.before.weeds,
-      game.winds[game.past.size - 1],
-      margins,
-    )
-
-    // The next key may come before the weeds are at rest.
-    if game.preview() is some(preview) {
-      board.light_posts(edit frame, game.yard, preview, margins)
-    }
-  } else if game.outcome() == :delivered {
-    board.draw_delivered(edit frame, game.yard, margins)
-  } else {
-    board.draw(edit frame, game.yard, game.preview(), margins)
+    return :mid_roll(turn.before.weeds, game.winds[game.past.size - 1])
   }
+
+  if game.outcome() == :delivered { :delivered } else { :at_rest }
 }
 
 fn key_line(entries: [(Str, Str)]) {
