@@ -1,4 +1,3 @@
-import ./app { App }
 import ./driver {
   Driver, built_in, down, from_file, game_after, left, right, route_of, screen_after, up,
 }

@@ -7,8 +7,11 @@ import ./board { Scene }
 import ./game { Game }
 import ./keys
 import ./legend
+import ./list_page
+import ./rules_page
 import ./sight
 import ./status
+import ./widgets { key_line, steady_text }
 import ./wind { Wind }
 
 // How long the weeds are drawn halfway between two cells.
@@ -17,43 +20,14 @@ pub const roll_time = 70ms
 // What a window of 80 columns has inside its padding.
 const full_columns = 78
 
-const rules: List<(Text, Text)> = [
-  (
-    "Wind",
-    "Weeds are too prickly to push. After each of your turns, the wind rolls every "
-      + "loose one a cell. The forecast never changes, and arrows on "
-      + "the sand show what will roll if you wait.",
-  ),
-  (
-    "Clumps",
-    "Weeds that touch side by side hook into a clump, which moves only if all of it "
-      + "can. It's gone once all of it is over the edge.",
-  ),
-  (
-    "Breaks",
-    "In a gust (⇒!) no hook holds. A post keeps the line of weeds that blows into "
-      + "it, and lets the rest tear away.",
-  ),
-  (
-    "You",
-    "Step with the arrows or WASD. Space waits a turn, and F waits for "
-      + "the mail. Weeds stop against you, walls, shut gates and panels.",
-  ),
-  (
-    "Hands",
-    "Walk into a gate to open it, or a panel to lift it. E and then a direction "
-      + "shuts a gate or sets a panel down. Each takes a turn.",
-  ),
-]
-
 // This runs again after every key or timer, so it changes the state only inside a handler.
 pub fn show(edit app: App) {
   if app.is_mid_roll and ui.after("roll {app.game.past.size}", roll_time) { app.settle() }
   var is_map_shown = false
   ui.column(height: :fill, padding: (1, 0), style: plain, () => match app.mode {
     :playing | :reaching => ui.with_size((columns, _) => is_map_shown = play_page(app, columns))
-    :reading_rules => rules_page()
-    :choosing(index) => levels_page(app, index)
+    :reading_rules => rules_page.show()
+    :choosing(index) => list_page.show(app, index)
   })
 
   is_seen = sight.is_seen(position_name(app), is_map_shown)
@@ -66,56 +40,6 @@ pub fn show(edit app: App) {
 
 // No two positions have the same name.
 fn position_name(app: App) -> Text { "{app.level_index} {app.game.past.map(turn => turn.move)}" }
-
-fn rules_page() {
-  ui.column(height: :fill, gap: 1, padding: (2, 1), () => {
-    ui.label("TUMBLEWEED DELIVERY", style: bright)
-    ui.text(
-      "You keep a desert post office, and its only door is buried in tumbleweeds. The "
-        + "doorway has to be clear when the mail arrives, after the last wind."
-    )
-    for (topic, rule) in rules {
-      ui.row(() => {
-        ui.label(topic, style: good, width: :fixed(8))
-        ui.text(rule, style: muted, width: :fill)
-      })
-    }
-  })
-
-  key_line([("Any key", "play"), ("Q", "quit")])
-}
-
-fn levels_page(app: App, selected: Size) {
-  ui.column(height: :fill, padding: (2, 1), () => {
-    ui.label("THE MAIL ROUTE", style: bright)
-    ui.label("")
-    ui.with_size((_, rows) => {
-      count = app.route.stops.size
-      first = first_listed(selected, count, rows)
-      for index in first..min(first + rows, count) { level_line(app, index, index == selected) }
-    })
-  })
-
-  key_line([("↑↓", "choose"), ("Enter", "play"), ("Esc", "back"), ("Q", "quit")])
-}
-
-// Scrolls the list so that the chosen level is in the middle, or as near to it as the ends allow.
-fn first_listed(selected: Size, count: Size, rows: Size) -> Size {
-  claim if selected < count and rows > 0 { result <= selected < result + rows }
-  claim result == 0 or result + rows <= count
-
-  max(min(selected - rows / 2, count - rows), 0)
-}
-
-fn level_line(app: App, index: Size, is_selected: Bool) {
-  name = app.route.stops[index].level.name
-  mark = if app.delivered.has(index) { "delivered" } else { "" }
-  line = "{"{index + 1}".pad_start(3)}  {name.pad_end(26)}{mark.pad_end(10)}"
-  ui.label(line, style: Style {
-    ..if app.delivered.has(index) { good } else { plain },
-    reverse: is_selected,
-  })
-}
 
 // Returns whether there was room for the map. The rows that the other lines leave it depend only on
 // the level and the window.
@@ -142,13 +66,6 @@ fn play_page(app: App, columns: Size) -> Bool {
   ])
 
   is_map_shown
-}
-
-// Shows text that changes in play. It always takes the rows that the longest of its `forms` needs,
-// so that it's never cut short and never takes room from the map.
-fn steady_text(take runs: List<Run>, forms: [List<Run>], columns: Size) {
-  rows = forms.map(form => tui.wrap(form, columns).size).max() else panic("a text has a form")
-  ui.column(height: :fixed(rows), () => ui.styled_text(runs))
 }
 
 // In a window of full width, the name gives way so that the title has one row. In a narrower one
@@ -229,14 +146,4 @@ fn scene_of(app: App) -> Scene {
   }
 
   if game.outcome() == :delivered { :delivered } else { :at_rest }
-}
-
-fn key_line(entries: [(Str, Str)]) {
-  var runs = List<Run>()
-  for (key, action) in entries {
-    runs.push(Run { text: key, style: bright })
-    runs.push(Run { text: " {action}  ", style: muted })
-  }
-
-  ui.styled_text(runs)
 }
