@@ -3,6 +3,7 @@ import extra/tui { Run, Style }
 import ./app { App }
 import ./art { alarm, bright, good, plain }
 import ./hint
+import ./widgets { steady_text }
 import ./yard { Refusal }
 
 // What's said when there's no hint or refusal to show.
@@ -17,7 +18,17 @@ table Remark | style: Style | text: Str {
   blocked    | plain        | "Clear the doorway before the mail arrives."
 }
 
-pub fn of(app: App) -> Run {
+pub fn show(app: App, columns: Size) { steady_text([message(app)], every_form(app), columns) }
+
+// All that `message` can say in this level.
+fn every_form(app: App) -> List<List<Run>> {
+  texts = hint.all(app.game.winds.size).map(given => given.message())
+    + Refusal.all.map(refusal => "{refusal.message}")
+    + Remark.all.map(remark => "{remark.text}")
+  texts.map(text => [Run { text }])
+}
+
+fn message(app: App) -> Run {
   match app.notice {
     some(:hint(given)) => Run { text: given.message(), style: bright }
     some(:refusal(refusal)) => Run { text: refusal.message, style: bright }
@@ -26,13 +37,6 @@ pub fn of(app: App) -> Run {
       Run { text: remark.text, style: remark.style }
     }
   }
-}
-
-// All that `of` can say in a level of this many turns. The screen keeps room for each.
-pub fn every_message(turns: Size) -> List<Text> {
-  hint.all(turns).map(given => given.message())
-    + Refusal.all.map(refusal => "{refusal.message}")
-    + Remark.all.map(remark => "{remark.text}")
 }
 
 fn remark_on(app: App) -> Remark {

@@ -1,24 +1,20 @@
 // What the screen shows.
 import extra/term_ui as ui
-import extra/tui { Frame, Run, Style }
 import ./app { App }
-import ./art { alarm, bright, good, muted, plain }
+import ./art { alarm, muted, plain }
 import ./board { Scene }
-import ./game { Game }
+import ./forecast
 import ./keys
 import ./legend
 import ./list_page
 import ./rules_page
 import ./sight
 import ./status
-import ./widgets { key_line, steady_text }
-import ./wind { Wind }
+import ./title
+import ./widgets { key_line }
 
 // How long the weeds are drawn halfway between two cells.
 pub const roll_time = 70ms
-
-// What a window of 80 columns has inside its padding.
-const full_columns = 78
 
 // This runs again after every key or timer, so it changes the state only inside a handler.
 pub fn show(edit app: App) {
@@ -44,15 +40,11 @@ fn position_name(app: App) -> Text { "{app.level_index} {app.game.past.map(turn 
 // Returns whether there was room for the map. The rows that the other lines leave it depend only on
 // the level and the window.
 fn play_page(app: App, columns: Size) -> Bool {
-  (game, winds) = (app.game, app.game.winds)
-  titles = List.filled_by(app.level().panel_count() + 1, panels => title(app, panels, columns))
-  steady_text(titles[game.yard.panels_in_hand], titles, columns)
-  forecasts = List.filled_by(winds.size + 1, turn => forecast(winds[turn..]))
-  steady_text(forecast(game.forecast()), forecasts, columns)
+  title.show(app, columns)
+  forecast.show(app.game, columns)
   is_map_shown = board_and_legend(app)
   ui.column(height: :fixed(2), () => ui.text(app.level().lesson, style: muted))
-  messages: List<List<Run>> = status.every_message(winds.size).map(text => [Run { text }])
-  steady_text([status.of(app)], messages, columns)
+  status.show(app, columns)
   key_line([
     ("←↑↓→", "step"),
     ("Space", "wait"),
@@ -66,45 +58,6 @@ fn play_page(app: App, columns: Size) -> Bool {
   ])
 
   is_map_shown
-}
-
-// In a window of full width, the name gives way so that the title has one row. In a narrower one
-// the title wraps, with the count of panels kept together.
-fn title(app: App, panels: Size, columns: Size) -> List<Run> {
-  heading: List<Run> = [
-    Run { text: "TUMBLEWEED DELIVERY", style: bright },
-    Run { text: "   {app.level_index + 1}/{app.route.stops.size}  ", style: muted },
-  ]
-  name = Run { text: app.level().name, style: plain }
-  count = Run {
-    text: if panels > 0 { "   carrying {panels.with_noun("panel", "panels")}" } else { "" },
-    style: good,
-  }
-
-  if columns >= full_columns {
-    room = columns - tui.row_width(heading + [count])
-    return heading + [Run { ..name, text: tui.truncate(name.text, room) }, count]
-  }
-
-  // The row is measured as it's drawn, since wrapping allows no column for a soft hyphen.
-  named = heading + [name]
-  last_row = tui.wrap(named, columns).last() else panic("a title has a row")
-  if panels == 0 or tui.row_width(last_row + [count]) <= columns { return named + [count] }
-  named + [Run { ..count, text: "\n{count.text.trim_start()}" }]
-}
-
-// Every wind that's still to blow, and then the mail.
-fn forecast(winds: [Wind]) -> List<Run> {
-  if winds.is_empty() { return [Run { text: "The mail is here.", style: plain }] }
-
-  var runs: List<Run> = [Run { text: "Winds ", style: muted }]
-  for at, wind in winds {
-    style = Style { ..if wind.is_gust { alarm } else { bright }, reverse: at == 0 }
-    runs.push(Run { text: " {art.arrow(wind)}{if wind.is_gust { "!" } else { " " }}", style })
-  }
-
-  runs.push(Run { text: " mail in {winds.size.with_noun("turn", "turns")}", style: plain })
-  runs
 }
 
 // Returns whether the map fits, with the margins that its level needs. The legend gives way if
