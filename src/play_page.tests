@@ -1,6 +1,4 @@
 import random
-import ./app { App }
-import ./art
 import ./driver { Driver, built_in, from_file, game_after, render_in, screen_after }
 import ./grid { Cell }
 import ./levels
