@@ -3,9 +3,9 @@ import extra/term_ui as ui
 import extra/tui { Frame }
 import ./app { App }
 import ./game { Game }
+import ./pause { time_to_see }
 import ./route { Route }
 import ./route_file
-import ./sight { time_to_see }
 import ./solutions { LevelIndex }
 import ./view { roll_time }
 import ./yard { Move }

@@ -3,6 +3,7 @@ import extra/term_ui as ui
 import extra/tui { Event, Key }
 import ./app { App }
 import ./grid { Direction }
+import ./pause { Sight }
 
 table direction_of(key: Key) -> Direction? {
   :up or :char('w')    => :north
@@ -22,15 +23,15 @@ fn key_of(event: Event) -> Key? {
   }
 }
 
-pub fn listen(edit app: App, is_map_shown: Bool, is_seen: Bool) {
+pub fn listen(edit app: App, sight: Sight) {
   ui.intercept_keys(event => {
     key = key_of(event) else return false
-    press(edit app, key, is_map_shown, is_seen)
+    press(edit app, key, sight)
     true
   })
 }
 
-fn press(edit app: App, key: Key, is_map_shown: Bool, is_seen: Bool) {
+fn press(edit app: App, key: Key, sight: Sight) {
   // Going to the list or the rules, and whatever is pressed there, costs no unfinished try. The one
   // way to leave it is to open another level that has been chosen.
   spec before = old app
@@ -46,8 +47,8 @@ fn press(edit app: App, key: Key, is_map_shown: Bool, is_seen: Bool) {
   if key == :char('q') { return ui.quit() }
   match app.mode {
     // The game waits while the player can't see it, but they can still leave for another page.
-    :playing | :reaching if not is_map_shown and key is not :char('l' | '?') => {}
-    :playing => press_in_play(edit app, key, is_seen)
+    :playing | :reaching if sight is :hidden and key is not :char('l' | '?') => {}
+    :playing => press_in_play(edit app, key, sight)
     :reading_rules => app.switch_to(:playing)
     :choosing(index) => press_in_list(edit app, key, index)
     :reaching => if direction_of(key) is some(toward) {
@@ -58,11 +59,11 @@ fn press(edit app: App, key: Key, is_map_shown: Bool, is_seen: Bool) {
   }
 }
 
-fn press_in_play(edit app: App, key: Key, is_seen: Bool) {
+fn press_in_play(edit app: App, key: Key, sight: Sight) {
   if direction_of(key) is some(toward) { return app.walk(toward) }
   match key {
     :char(' ' | '.') => app.play(:wait)
-    :char('f') => app.wait_for_mail(is_seen)
+    :char('f') => app.wait_for_mail(is_seen: sight is :seen)
     :char('e') if app.game.outcome() is none => app.switch_to(:reaching)
     :char('u' | 'z') | :backspace => app.undo()
     :char('h') => app.ask_for_hint()

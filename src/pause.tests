@@ -1,13 +1,12 @@
-// F's pause at a lit post.
 import random
-import ./app { App }
 import ./art
 import ./driver { Driver, after, built_in, from_file, route_of }
 import ./game { Game }
 import ./grid { Cell }
 import ./samples { anchor_chain, sawmill, slow, stuck }
 import ./screen { shows_map, status_line }
-import ./sight { time_to_see }
+
+// F's pause at a lit post.
 
 // Presses F, and returns as its pause begins. After 8 Spaces, that's before F's first turn.
 fn paused_at_post(spaces: Size = 0) -> Driver {

@@ -4,9 +4,9 @@ import ./app { App }
 import ./art { plain }
 import ./keys
 import ./list_page
+import ./pause
 import ./play_page
 import ./rules_page
-import ./sight
 
 // How long the weeds are drawn halfway between two cells.
 pub const roll_time = 70ms
@@ -22,13 +22,7 @@ pub fn show(edit app: App) {
     :choosing(index) => list_page.show(app, index)
   })
 
-  is_seen = sight.is_seen(position_name(app), is_map_shown)
-  if app.is_waiting_for_mail and is_map_shown and is_seen and ui.after("go on", 0ms) {
-    app.wait_for_mail(is_seen)
-  }
-
-  keys.listen(edit app, is_map_shown, is_seen)
+  sight = pause.watch_map(app, is_map_shown)
+  pause.end_once_seen(edit app, sight)
+  keys.listen(edit app, sight)
 }
-
-// No two positions have the same name.
-fn position_name(app: App) -> Text { "{app.level_index} {app.game.past.map(turn => turn.move)}" }

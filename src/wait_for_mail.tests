@@ -6,9 +6,9 @@ import ./driver {
   Driver, after, built_in, from_file, game_after, right, route_of, screen_after, up,
 }
 import ./moves { has_just_broken, random_move }
+import ./pause { time_to_see }
 import ./samples { long_wait, sawmill }
 import ./screen { status_line, words_of }
-import ./sight { time_to_see }
 import ./solutions { LevelIndex }
 
 // Presses F after a few random moves, and follows it frame by frame with presses of Space.
