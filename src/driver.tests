@@ -4,10 +4,11 @@ import extra/tui { Frame }
 import ./app { App }
 import ./game { Game }
 import ./pause { time_to_see }
+import ./play_page { roll_time }
 import ./route { Route }
 import ./route_file
 import ./solutions { LevelIndex }
-import ./view { roll_time }
+import ./view
 import ./yard { Move }
 
 // What a terminal sends for the arrow keys.

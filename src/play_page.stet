@@ -9,6 +9,13 @@ import ./status
 import ./title
 import ./widgets { key_line }
 
+// How long the weeds are drawn halfway between two cells.
+pub const roll_time = 70ms
+
+pub fn settle_after_roll(edit app: App) {
+  if app.is_mid_roll and ui.after("roll {app.game.past.size}", roll_time) { app.settle() }
+}
+
 // Returns whether there was room for the map. The rows that the other lines leave it depend only on
 // the level and the window.
 pub fn show(app: App, columns: Size) -> Bool {

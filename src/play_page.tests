@@ -6,7 +6,6 @@ import ./moves { every_move, has_just_broken, random_move }
 import ./samples { long_tail, porch, twin }
 import ./screen { expect_yard, picture_at, winds_shown, words_of }
 import ./solutions { LevelIndex }
-import ./view { roll_time }
 import ./wind { Wind }
 
 fn warns_of_a_break(screen: Str) -> Bool {

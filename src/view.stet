@@ -1,4 +1,4 @@
-// What the screen shows.
+// The screen as a whole. It shows the page that's open, and listens for keys.
 import extra/term_ui as ui
 import ./app { App }
 import ./art { plain }
@@ -8,12 +8,9 @@ import ./pause
 import ./play_page
 import ./rules_page
 
-// How long the weeds are drawn halfway between two cells.
-pub const roll_time = 70ms
-
 // This runs again after every key or timer, so it changes the state only inside a handler.
 pub fn show(edit app: App) {
-  if app.is_mid_roll and ui.after("roll {app.game.past.size}", roll_time) { app.settle() }
+  play_page.settle_after_roll(edit app)
   var is_map_shown = false
   ui.column(height: :fill, padding: (1, 0), style: plain, () => match app.mode {
     :playing | :reaching =>
