@@ -41,10 +41,8 @@ fn message(app: App) -> Run {
 
 fn remark_on(app: App) -> Remark {
   if app.mode is :reaching { return :which_way }
-  if app.game.preview() is some(preview) {
-    if preview.wind.is_gust { return :gust }
-    if not preview.tearing.is_empty() { return :lit_post }
-  }
+  if app.game.forecast().first() is some(next) and next.is_gust { return :gust }
+  if app.game.has_lit_post() { return :lit_post }
 
   match app.game.outcome() {
     some(:delivered) if app.level_index == app.route.stops.size - 1 => :last_stop
