@@ -122,8 +122,8 @@ pub fn App.play(edit self, move: Move) {
 }
 
 // Waits turn after turn. It pauses at a lit post, which the player has to be shown before it cuts,
-// and is then called again. The forecast has already shown every gust. `is_seen` says whether the
-// player has had time to see the position that it starts from.
+// and pause.stet then calls it again. The forecast has already shown every gust. `is_seen` says
+// whether the player has had time to see the position that it starts from.
 pub fn App.wait_for_mail(edit self, is_seen: Bool) {
   spec played = old @game.past.size
   claim if (old @game).outcome() is not none { identical(self, old self) }
@@ -147,25 +147,26 @@ pub fn App.wait_for_mail(edit self, is_seen: Bool) {
     preview.of(@game.past[turn].before, @game.winds[turn]).tearing.is_empty()
   }
 
-  if @game.has_lit_post() and not is_seen {
-    @notice = none
-    @is_waiting_for_mail = true
-    return
-  }
+  if @game.outcome() is not none { return }
 
-  while @game.outcome() is none {
+  // Only the position that it starts from can have been seen.
+  if is_seen { @play(:wait) }
+  while @game.outcome() is none and not @game.has_lit_post() {
     invariant @game.past.size >= played
     invariant identical(self, after_waits(old self, @game.past.size - played))
-    invariant if @game.past.size > played { not @is_waiting_for_mail and not @game.has_lit_post() }
+    invariant if @game.past.size > played { not @is_waiting_for_mail }
     invariant every turn in played + 1..@game.past.size {
       preview.of(@game.past[turn].before, @game.winds[turn]).tearing.is_empty()
     }
 
     @play(:wait)
-    if @game.has_lit_post() {
-      @is_waiting_for_mail = true
-      return
-    }
+  }
+
+  // It has stopped at a lit post. If it played no turn, a hint or a refusal may still be showing,
+  // and would hide the warning about the post.
+  if @game.outcome() is none {
+    @notice = none
+    @is_waiting_for_mail = true
   }
 }
 
