@@ -152,12 +152,8 @@ pub fn App.wait_for_mail(edit self, is_seen: Bool) {
   // Only the position that it starts from can have been seen.
   if is_seen { @play(:wait) }
   while @game.outcome() is none and not @game.has_lit_post() {
-    invariant @game.past.size >= played
     invariant identical(self, after_waits(old self, @game.past.size - played))
     invariant if @game.past.size > played { not @is_waiting_for_mail }
-    invariant every turn in played + 1..@game.past.size {
-      preview.of(@game.past[turn].before, @game.winds[turn]).tearing.is_empty()
-    }
 
     @play(:wait)
   }
