@@ -1,13 +1,15 @@
 # Tumbleweed Delivery
 
-A puzzle for the terminal, in twelve levels and any that you write. The only door of a desert post office is buried in tumbleweeds, which are too prickly to push. After each of your turns, the wind rolls every loose weed one cell. Stand in their way, swing gates and set fence panels, so that the doorway is clear when the mail arrives.
+Tumbleweed Delivery is a puzzle for the terminal. You keep a desert post office, and its only door is buried in tumbleweeds, which are too prickly to push. After each of your turns, the wind rolls every loose weed one cell. Stand in their way, swing gates and set fence panels, so that the doorway is clear when the mail arrives, after the last wind.
+
+It comes with twelve levels, and you can write your own in a file called a route. Run these commands from the top of this project:
 
     stet build
-    tmp/main                     # play the twelve
-    tmp/main route.txt           # play a file's levels
-    tmp/main --check route.txt   # check them, or with no file the twelve
+    tmp/main                              # play the twelve levels
+    tmp/main examples/route.txt           # play the example route
+    tmp/main --check examples/route.txt   # check that route's levels
 
-It's made for a UTF-8 terminal of 80 by 24 or more. It looks best with 256 colors, works with 16, and respects NO_COLOR. It saves nothing, and every level is open from the start.
+The game is made for a UTF-8 terminal of 80 by 24 or more. It looks best with 256 colors, works with 16, and respects NO_COLOR. It saves nothing, and every level is open from the start.
 
 ## Playing
 The top of the screen lists every wind that's left before the mail. Arrows on the sand show what will roll if you wait. The doorway (`░░`) shows through a weed that's in it, with or without color.
@@ -37,7 +39,7 @@ In the list, Enter or Space starts the chosen level. If that's the open one and 
 To win the first level, press any key to leave the rules, and then Space, Up, Right, Space.
 
 ## Writing a route
-A route is a text file of 1 to 50 levels, one after another. This one has two:
+A route is a text file of 1 to 50 levels, one after another. The one in examples/route.txt has two:
 
 ```
 level: Porch
@@ -72,7 +74,10 @@ Blank lines, and spaces or carriage returns that end a line, are ignored. A leve
 
 In the map, `.` is sand, `_` doorway, `#` wall, `D` door, `Y` cactus, `=` fence, `!` post, `P` panel, `G` shut gate, `g` open gate, `K` the keeper, `o` a weed and `O` a weed in the doorway.
 
-The first fault in a file is reported as `FILE:LINE: reason`, or `FILE: reason` if the file is empty or can't be read, and the exit code is 2. Otherwise `--check` prints a line for each level:
+## Checking a route
+With `--check`, the program says whether each level is fit to be played, and doesn't start the game. If you name no file, it checks the twelve.
+
+The first fault in a file is reported as `FILE:LINE: reason`, or `FILE: reason` if the file is empty or can't be read, and the exit code is 2. Otherwise the check prints a line for each level. For the example, it prints:
 
 ```
 1. Porch: ok eee.
@@ -81,10 +86,10 @@ The first fault in a file is reported as `FILE:LINE: reason`, or `FILE: reason` 
 
 A level gets the first of these verdicts that applies. The check exits with 0 if all are ok, and otherwise with 1.
 
-- `won by standing still`
-- `too large to check`, if play can reach more than 200,000 positions. Fewer panels, gates or winds soon bring that down.
-- `can't be won`
-- `ok`, and the moves that the hints would give: `.` waits, `nesw` step, and a capital is E and that direction. They're the win with the fewest turns that aren't waits.
+- `won by standing still` means that waiting on every turn wins it.
+- `too large to check` means that play can reach more than 200,000 positions. Fewer panels, gates or winds soon bring that down.
+- `can't be won` means that no moves win it.
+- `ok` is followed by the moves that the hints would give, which are the win with the fewest turns that aren't waits. A `.` waits, `n`, `e`, `s` and `w` step, and a capital is E and then that direction.
 
 A file is played only if every level is ok, so it's checked first, which can take a fifth of a second for each of the largest levels. Nothing is drawn in that time, but keys that you press during the check are played once it's over. A route on standard input, named as `/dev/stdin`, can be checked but not played, since that's where the keys come from.
 

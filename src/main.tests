@@ -117,9 +117,11 @@ test "a file with a level that isn't ok gets just those levels' lines, and the s
 }
 
 const readme: [u8] = embed "../README.md"
+const example: [u8] = embed "../examples/route.txt"
 
 test "the route in README.md checks ok, as it says" {
   [_, route, _, printed, ..] = readme.utf8_lossy().split_text("```\n").map(part => "{part}")
     else panic("README.md has no example")
+  expect route == example.utf8_lossy()
   expect run("--check porch.txt", route) == (0, printed, "")
 }
