@@ -104,7 +104,7 @@ So Porch, above, fits 80 by 16, 50 by 18 or 30 by 22.
 ## What's proved
 The proofs stop short of the screen, the reading of files and most of what the keys do, which are only tested. They cover every turn and search that finishes, but don't show that it will finish.
 
-**The game,** on any map and with any winds. The preview is what the game works out about the next wind, for the screen to draw.
+**The game.** These hold on any map and with any winds. The keeper is you, and the preview is what the game works out about the next wind, for the screen to draw.
 
 - No weed disappears unless its whole clump is beyond the map's edge, and then it does. None appears from nowhere.
 - A wind rolls each weed exactly one cell downwind, unless it's held: by something in its way, or through a chain of weeds that ends at one that's stopped. Only sand, the doorway and an open gate let a weed in.
@@ -117,42 +117,35 @@ The proofs stop short of the screen, the reading of files and most of what the k
 - A refused move changes nothing in the game, and undo restores the position before the last turn.
 - A level is won exactly when the last wind has blown and no weed is in the doorway.
 
-**F and U.**
+**F and U.** These are proved of waiting for the mail and of undoing. Only tests show that the two keys ask for those.
 
 - F leaves the game, and the marks in the list, exactly where as many single waits would. Once the mail has come, it changes nothing.
-- F keeps waiting until the mail comes or a post is lit, where it pauses. It plays a turn with a post lit only if that's the turn that it starts or goes on from, and the screen reports that you've seen the post. That the report is true, and that F goes on after a pause, are only tested.
+- F keeps waiting until the mail comes or a post is lit, where it pauses. It plays a turn with a post lit only if that's the turn that it starts or goes on from, and the screen reports that you've seen the post. Only tests show that the report is true, and that F goes on after a pause.
 - Each wait is a turn of its own, and U takes back just the last turn.
 
-**The list and the rules.** Going to either page, and any key that's pressed there, leaves an unfinished try as it was, unless the key opens another level that you've chosen. That the keys then take you back to the map is only tested.
+**The list and the rules.** Going to either page, and any key that's pressed there, leaves an unfinished try as it was, unless the key opens another level that you've chosen. Only tests show that the keys then take you back to the map.
 
 **Checks and hints.** These rely on two things that are only tested: a second, faster copy of the rules, which is used to search for wins, and a replay of moves in the game, which says whether they win.
 
 - A level gets `can't be won` only if no moves win it.
 - A level gets `won by standing still` exactly if waiting on every turn wins it.
-- A file's levels are accepted for play exactly if the check calls all of them `ok`. That it says `too large to check` only of a level with over 200,000 positions is only tested.
+- A file's levels are accepted for play exactly if the check calls all of them `ok`. The count of positions behind `too large to check` is only tested.
 - A hint says to undo only if no win is left. Undoing that many turns leaves a win, and undoing fewer doesn't.
-- A hint's move begins a win with the fewest turns that aren't waits, and the moves after `ok` win the level. That these moves win in the game itself is checked on every call, by replaying them.
+- A hint's move begins a win with the fewest turns that aren't waits, and the moves after `ok` win the level. Whether they win in the game itself is checked on every call, by replaying them.
 
 ## What's only tested
-- That the search's copy of the rules does what the game does. Every move is compared through random games, and random play on maps up to the largest.
-- That the replay says rightly whether moves win, and that the hint on the screen is for the position that you're in.
-- That ties between hints go in the right order, that positions are counted rightly, and that the room which a level needs beyond the edge is measured rightly. The search is compared with a slow solver that plays the game itself, on the twelve and on small random levels.
-- That a route file is read correctly and its faults are blamed on the right lines, and what the program prints and exits with. The example above is checked too.
-- That every weed of a file's level is on the screen whenever it can be played. This is tried by random play of random levels, in windows about as small as they allow.
-- That the list shows the chosen level, in windows of 6 rows or more.
-- That a hint comes within half a second. A script times one on a level of 197,594 positions, and another checks 50 such levels.
-- That the screen shows the game. Tests read it back, and compare each cell's picture, the lit posts and the arrows with the position, on random maps and through random play of the twelve. They check the forecast and the status line on every turn too. The weeds' colors, the legend and the picture of a roll have only examples.
-- That a window from 23 by 1 to 80 by 24 shows either the whole map and forecast, or that it's too small. This is tried on the first and last of the twelve.
-- That the message under the map is whole in any window that shows the map. This is tried by random play, in windows of every width that are about as short as they can be.
-- That the room which a level needs never changes in play, and that the winds and the count of panels are always shown. This is tried the same way, with long and wide names.
-- That a key changes the game only while the map is on the screen, and that a gust or a lit post is showing before a clump breaks, even while weeds are rolling. These are tried by random play.
-- That F reaches the mail, and that a post is on the screen, lit, before it cuts. F is followed frame by frame beside presses of Space, from random positions in the twelve and in one file's level. What keys do during its pause has only examples.
-- That F plays no turn with a post lit until that position has been on the screen for 0.12 s. This is tried with random bursts of keys, slow frames, other pages and resizing, and a script times one pause in the built program.
-- That without color, a weed at rest in the doorway looks like no weed elsewhere. This is tried on random maps.
-- That no character is drawn in the color of its background, with 16 colors or 256. This is tried on random maps and on each page.
-- That no weed in the twelve goes more than one cell beyond the edge, so that all are in sight at 80 by 24. This is tried in every position of each.
-- That each key makes the right move, and that a refusal gives the right reason.
-- That a level's drawing and letters are read correctly, that each of the twelve can be won, that none is won by standing still, and that doing what the hints say wins.
-- That a turn finishes, and that the terminal is put back. A script plays all twelve levels through the built program.
+**The game and the twelve levels.** The wind is compared with a separate model on random maps. Tests show that a level's drawing and letters are read correctly, that each of the twelve can be won, and that none is won by standing still. They visit every position of the twelve, to see that no weed goes more than one cell beyond the edge, so that all are in sight at 80 by 24. The drawing of each is also checked at run time, when it's opened.
 
-The wind is also compared with a separate model, on random maps. The drawing of one of the twelve is checked at run time, when it's opened.
+**Checks and hints.** The search's copy of the rules is compared with the game, on every move of random games and through random play on maps up to the largest. The search is compared with a slow solver that plays the game itself, on the twelve and on small random levels. That covers ties between hints, the count of positions, and the room that a level needs beyond the edge. Examples show that the replay says rightly whether moves win, that the hint on the screen is for your position, and that doing what the hints say wins. Scripts check levels of 200,000 and 200,001 positions, see that a hint comes within half a second on one of 197,594, and check a route of 50 like it.
+
+**Route files and the command line.** Tests show that a file is read correctly, that its faults are blamed on the right lines, and that the program prints and exits as it should. The example route is checked too.
+
+**The keys.** Examples show that each key makes the right move, and that a refusal gives the right reason. Random play shows that a key changes the game only while the map is on the screen. A script presses keys while a route is being checked, and sees that they're played.
+
+**F's pause.** F is followed frame by frame beside presses of Space, from random positions in the twelve and in one file's level, to see that it reaches the mail and shows each post lit before it cuts. The 0.12 s is tried with random bursts of keys, slow frames, other pages and resizing, and a script times one pause in the built program. What keys do during the pause has only examples.
+
+**The screen.** Tests read the screen back, and compare each cell's picture, the lit posts and the arrows with the position, on random maps and through random play of the twelve. They check the forecast and the message under the map on every turn, and that a gust or a lit post is showing before a clump breaks, even while weeds are rolling. On random maps, a weed at rest in the doorway looks like no other without color. There and on each page, no character is drawn in the color of its background, with 16 colors or 256. The weeds' colors, the legend and the picture of a roll have only examples.
+
+**The size of the window.** The first and last of the twelve are tried in every window from 23 by 1 to 80 by 24, which has to show either the whole map and forecast or that it's too small. Other tests play at random in windows about as small as a level allows, some with long and wide names. They check that the room which a level needs never changes, and that every weed of a file's level, the winds, the count of panels and the whole message stay in sight. The list is tested to show the chosen level in windows of 6 rows or more.
+
+**The program as a whole.** A script plays all twelve levels through the built program, which shows that their turns finish. Tests on a fake terminal show that it's put back afterward.
